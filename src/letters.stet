@@ -94,8 +94,15 @@ pub fn shape(letter: Letter) -> [Column] {
   shapes[letter]
 }
 
+pub spec fn carved(word: [Letter]) -> [Column] {
+  last = word.last() else return []
+  carved(word[..word.size - 1]) + shape(last)
+}
+
 // The columns of a word as it's freshly cut.
 pub fn carve(word: [Letter]) -> List<Column> {
+  claim result == carved(word)
+
   var columns = List<Column>()
   for letter in word { columns.extend(shape(letter)) }
   columns

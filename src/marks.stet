@@ -1,0 +1,64 @@
+// What survives of a word, and what that alone can tell a reader.
+import arrays
+import ./letters { Column, Cut, Letter, band_count, carved }
+
+// One cell of the stone's face. A sound cell shows what was cut there, which may be nothing. A worn
+// one could have held anything.
+pub type Spot = worn | sound(Cut)
+
+// What survives of one column.
+pub type Trace = [Spot; 3]
+
+// Why a reading doesn't fit. The lengths are in columns.
+pub type Misfit = too_short(Int) | too_long(Int) | loses_stroke | cuts_smooth_stone
+
+// Whether wear could have turned `cut` into this spot.
+pub fn Spot.allows(self, cut: Cut) -> Bool {
+  match self {
+    :worn => true
+    :sound(seen) => seen == cut
+  }
+}
+
+// Whether this spot has a stroke that `cut` leaves out.
+fn Spot.loses_stroke(self, cut: Cut) -> Bool {
+  self is :sound(seen)
+    and ((seen.has_upper and not cut.has_upper) or (seen.has_lower and not cut.has_lower))
+}
+
+// The columns take up all of the space, and differ from the stone only where it's worn.
+pub spec fn could_become(columns: [Column], traces: [Trace]) -> Bool {
+  columns.size == traces.size and every x in 0..traces.size {
+    every band in 0..band_count {
+      traces[x][band] is :worn or traces[x][band] == :sound(columns[x][band])
+    }
+  }
+}
+
+// Returns none if the reading fits. A clash with the marks is reported ahead of the length, so that
+// a word that's half typed shows whether it has begun well.
+pub fn misfit(reading: [Letter], traces: [Trace]) -> Misfit? {
+  claim (result is none) == could_become(carved(reading), traces)
+
+  columns = letters.carve(reading)
+  for x in 0..min(columns.size, traces.size) {
+    for band in 0..band_count {
+      spot = traces[x][band]
+      if spot.loses_stroke(columns[x][band]) { return :loses_stroke }
+      if not spot.allows(columns[x][band]) { return :cuts_smooth_stone }
+    }
+  }
+
+  if columns.size < traces.size { return :too_short(traces.size - columns.size) }
+  if columns.size > traces.size { return :too_long(columns.size - traces.size) }
+  none
+}
+
+pub fn fits(reading: [Letter], traces: [Trace]) -> Bool {
+  claim result == could_become(carved(reading), traces)
+
+  misfit(reading, traces) is none
+}
+
+// The traces of a column that hasn't worn at all.
+pub fn fresh(column: Column) -> Trace { arrays.map(column, cut => Spot.sound(cut)) }
