@@ -57,7 +57,20 @@ pub fn misfit(reading: [Letter], traces: [Trace]) -> Misfit? {
 pub fn fits(reading: [Letter], traces: [Trace]) -> Bool {
   claim result == could_become(carved(reading), traces)
 
-  misfit(reading, traces) is none
+  matches(letters.carve(reading), traces)
+}
+
+pub fn matches(columns: [Column], traces: [Trace]) -> Bool {
+  claim result == could_become(columns, traces)
+
+  if columns.size != traces.size { return false }
+  for x, trace in traces {
+    for band in 0..band_count {
+      if not trace[band].allows(columns[x][band]) { return false }
+    }
+  }
+
+  true
 }
 
 // The traces of a column that hasn't worn at all.

@@ -1,0 +1,95 @@
+// Which letters the marks settle by themselves, with no help from the sense of the words. Any
+// string of letters and digits that fits counts as a rival, even if it's nonsense.
+import ./letters { Letter, alphabet, carved, shape }
+import ./marks { Trace, could_become }
+
+// A letter, and the column of its word at which it begins.
+pub data Placed { letter: Letter, start: Size }
+
+pub spec fn has_placed(reading: [Letter], placed: Placed) -> Bool {
+  last = reading.last() else return false
+  earlier = reading[..reading.size - 1]
+  (last == placed.letter and carved(earlier).size == placed.start) or has_placed(earlier, placed)
+}
+
+// Every reading that fits has this letter in this place.
+pub spec fn is_unavoidable(placed: Placed, traces: [Trace]) -> Bool {
+  every reading: [Letter] {
+    if could_become(carved(reading), traces) { has_placed(reading, placed) }
+  }
+}
+
+// A letter is settled if some stroke of it survives, and no reading can do without it. So an I
+// that's known only from the width of its gap is still a restoration.
+pub fn is_settled(placed: Placed, traces: [Trace]) -> Bool {
+  claim if result { is_unavoidable(placed, traces) }
+
+  has_stroke(placed, traces) and not can_avoid(placed, traces)
+}
+
+fn has_stroke(placed: Placed, traces: [Trace]) -> Bool {
+  under = traces.slice(placed.start, placed.start + shape(placed.letter).size) else return false
+  under.any(trace => trace.any(spot => spot is :sound(cut) and cut != :uncut))
+}
+
+// Whether some reading fits without that letter in that place.
+fn can_avoid(placed: Placed, traces: [Trace]) -> Bool {
+  claim result or is_unavoidable(placed, traces)
+
+  // Each item says whether some letters can fill exactly that many columns, and avoid it.
+  var can_fill: List<Bool> = [true]
+  for end in 1..traces.size + 1 {
+    invariant can_fill.size == end
+    invariant every size in 0..end { can_fill[size] or is_unavoidable(placed, traces[..size]) }
+
+    can_fill.push(can_extend(placed, traces[..end], can_fill))
+  }
+
+  can_fill[traces.size]
+}
+
+// Whether some letter can end a reading of these traces, given which shorter spans can be filled.
+fn can_extend(avoided: Placed, traces: [Trace], can_fill: [Bool]) -> Bool {
+  require can_fill.size == traces.size > 0
+  proved require every size in 0..traces.size {
+    can_fill[size] or is_unavoidable(avoided, traces[..size])
+  }
+
+  claim result or is_unavoidable(avoided, traces)
+
+  for code in u8('0')..'Z' + 1 {
+    invariant every reading: [Letter] {
+      if reading.size > 0
+          and reading[reading.size - 1] < code
+          and could_become(carved(reading), traces) {
+        has_placed(reading, avoided)
+      }
+    }
+
+    letter = Letter.of(code) else continue
+    if can_end_with(letter, avoided, traces, can_fill) { return true }
+  }
+
+  false
+}
+
+fn can_end_with(letter: Letter, avoided: Placed, traces: [Trace], can_fill: [Bool]) -> Bool {
+  require can_fill.size == traces.size
+
+  start = traces.size - shape(letter).size
+  start >= 0
+    and can_fill[start]
+    and not (letter == avoided.letter and start == avoided.start)
+    and marks.matches(shape(letter), traces[start..])
+}
+
+// The letters of a reading, each with its place.
+pub fn place(reading: [Letter]) -> List<Placed> {
+  var placed = List<Placed>(), start = 0
+  for letter in reading {
+    placed.push(Placed { letter, start })
+    start += shape(letter).size
+  }
+
+  placed
+}
