@@ -83,10 +83,39 @@ fn can_end_with(letter: Letter, avoided: Placed, traces: [Trace], can_fill: [Boo
     and marks.matches(shape(letter), traces[start..])
 }
 
+// The letters that can be read from the marks alone, from left to right.
+pub fn settled_letters(traces: [Trace]) -> List<Placed> {
+  claim every placed in result { is_unavoidable(placed, traces) }
+
+  var settled = List<Placed>()
+  for start in 0..traces.size {
+    for letter in alphabet {
+      under = traces.slice(start, start + shape(letter).size) else continue
+      placed = Placed { letter, start }
+      if marks.matches(shape(letter), under) and is_settled(placed, traces) { settled.push(placed) }
+    }
+  }
+
+  settled
+}
+
+// The whole word, if the marks settle all of it.
+pub fn legible_word(traces: [Trace]) -> List<Letter>? {
+  word = settled_letters(traces).map(placed => placed.letter)
+  if letters.width(word) == traces.size { word } else { none }
+}
+
 // The letters of a reading, each with its place.
 pub fn place(reading: [Letter]) -> List<Placed> {
+  claim result.size == reading.size
+  claim every i in 0..reading.size {
+    result[i].letter == reading[i] and result[i].start == carved(reading[..i]).size
+  }
+
   var placed = List<Placed>(), start = 0
-  for letter in reading {
+  for at, letter in reading {
+    invariant start == carved(reading[..at]).size
+
     placed.push(Placed { letter, start })
     start += shape(letter).size
   }

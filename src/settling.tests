@@ -63,3 +63,9 @@ test "a letter is settled just when it has a stroke and all readings agree" (see
     }
   }
 }
+
+test "a word is legible only if all of its letters are settled" {
+  expect legible_word(worn("EAST", ".........^^^^")) == letters.of_text("EAST")
+  expect legible_word(worn("EAST", ".__")) is none
+  expect legible_word(lost("I")) is none
+}
