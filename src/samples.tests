@@ -1,4 +1,7 @@
 // Worn words, made by hand for the tests.
+import ./epitaph { Epitaph }
+import ./hand { Hand }
+import ./handbook { Life }
 import ./letters
 import ./marks { Trace }
 
@@ -18,3 +21,14 @@ pub fn worn(word: Str, wear: Str) -> List<Trace> {
 pub fn lost(word: Str) -> List<Trace> {
   worn(word, "#".repeat(letters.width(letters.of_text(word))))
 }
+
+pub const mary = Epitaph {
+  opening: "IN MEMORY OF",
+  forename: "MARY",
+  surname: "HALL",
+  description: "LATE OF YORK",
+  life: Life { born: 1721, died: 1780, age: 59 },
+  closing: "REST IN PEACE",
+}
+
+pub const plain_hand = Hand { habits: [] }
