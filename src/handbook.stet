@@ -14,14 +14,14 @@ pub table Part | title: Str {
 // The stones of one workshop were all cut within this many years of each other.
 pub const working_years = 30
 
-// The dates have no stock, since they're worked out.
+// The stock for the dates has just the words that go between the figures.
 pub fn stock(part: Part) -> [Text] {
   match part {
     :opening => openings
     :forename => forenames
     :surname => surnames
     :description => descriptions
-    :dates => []
+    :dates => date_words
     :closing => closings
   }
 }
@@ -50,6 +50,8 @@ const descriptions: List<Text> = [
   "OF THIS PLACE", "OF THIS TOWN",
 ]
 
+const date_words: List<Text> = ["BORN", "DIED", "AGED"]
+
 const closings: List<Text> = [
   "AT PEACE", "AT REST", "GOD IS JUST", "GOD IS LOVE", "GONE TO GLORY", "GONE TO REST",
   "MEMENTO MORI", "REST IN HOPE", "REST IN PEACE", "SLEEP IN PEACE", "TIME FLIES", "WITH THE JUST",
@@ -65,5 +67,6 @@ pub fn possible_lives(died: Int, age: Int) -> [Life; 2] {
 
 pub fn Life.phrase(self) -> Text { "BORN {@born} DIED {@died} AGED {@age}" }
 
-// Where the year of death comes among the words of that phrase.
+// Where two of the figures come among the words of that phrase.
 pub const death_year_position = 3
+pub const age_position = 5

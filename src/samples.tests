@@ -4,6 +4,7 @@ import ./hand { Hand }
 import ./handbook { Life }
 import ./letters
 import ./marks { Trace }
+import ./stone { Stone }
 
 // Carves a word and wears it. `wear` has a character for each column: `#` wears all of it, `^`, `-`
 // and `_` wear its top, middle or bottom, and `.` spares it. Columns past its end are spared.
@@ -32,3 +33,26 @@ pub const mary = Epitaph {
 }
 
 pub const plain_hand = Hand { habits: [] }
+
+pub fn cut(text: Epitaph, carver: Hand = plain_hand) -> Stone { stone.carve(text.wording(carver)) }
+
+// Three stones that share their closing, and date from 1770 to 1790. They have a J and a U, but no
+// name that has a short form.
+pub fn companions(carver: Hand = plain_hand) -> List<Stone> {
+  john = Epitaph {
+    ..mary,
+    opening: "HERE LIES",
+    forename: "JOHN",
+    life: Life { born: 1700, died: 1770, age: 70 },
+  }
+
+  ruth = Epitaph {
+    ..mary,
+    forename: "RUTH",
+    surname: "WEBB",
+    description: "OF THIS TOWN",
+    life: Life { born: 1760, died: 1790, age: 29 },
+  }
+
+  [john, Epitaph { ..mary, forename: "ANN" }, ruth].map(text => cut(text, carver))
+}
