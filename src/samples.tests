@@ -56,3 +56,11 @@ pub fn companions(carver: Hand = plain_hand) -> List<Stone> {
 
   [john, Epitaph { ..mary, forename: "ANN" }, ruth].map(text => cut(text, carver))
 }
+
+// Wears away the columns from `start` to `end` of the word with that index.
+pub fn erase(edit face: Stone, index: Size, start: Int = 0, end: Int? = none) {
+  word = face.words[index]
+  for column in word.start + start..word.start + (end else word.width()) {
+    for band in 0..3 { face.wear(column, word.line * 3 + band) }
+  }
+}

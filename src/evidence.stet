@@ -1,0 +1,108 @@
+// Works out which readings the evidence supports. It's given only what the learner can see.
+import ./hand { Hand }
+import ./handbook { Part, age_position, death_year_position }
+import ./letters { Letter }
+import ./marks
+import ./stone { Stone }
+import ./workshop { Workshop }
+
+// The words of one part of the inscription, as they might have been cut.
+pub type Account = List<List<Letter>>
+
+// For each part, every account that fits the marks, the handbook and the workshop together.
+pub data Evidence { workshop: Workshop, accounts: Map<Part, List<Account>> }
+
+// No gap for an age is wide enough for three digits.
+const greatest_age = 99
+
+pub fn weigh(worn: Stone, companions: [Stone]) -> Evidence {
+  var known = workshop.study(companions)
+
+  // The worn stone shows habits too: a hand is ruled out if it can't account for some part of it.
+  known.hands = known.hands.filter(carver => {
+    Part.all.all(part => not accounts_in_hand(carver, part, worn, known).is_empty())
+  })
+
+  accounts = Map.of(Part.all, part => {
+    (part, distinct(known.hands.flat_map(carver => accounts_in_hand(carver, part, worn, known))))
+  })
+
+  Evidence { workshop: known, accounts }
+}
+
+fn distinct<T: Key + Copy>(items: [T]) -> List<T> { Set.of(items).keys() }
+
+fn accounts_in_hand(carver: Hand, part: Part, worn: Stone, known: Workshop) -> List<Account> {
+  phrases = if part == :dates { likely_dates(worn, known) } else { copy handbook.stock(part) }
+  spaces = worn.words_of(part)
+  phrases
+    .map(phrase => carver.spell(phrase))
+    .filter(words => if known.shared.get(part) is some(shared) { words == shared } else { true })
+    .map(words => words.map(word => letters.of_text(word)))
+    .filter(account => fits_all(account, spaces, worn))
+}
+
+fn fits_all(account: Account, spaces: [stone.Word], worn: Stone) -> Bool {
+  if account.size != spaces.size { return false }
+  for at, space in spaces {
+    if not marks.fits(account[at], worn.traces(space)) { return false }
+  }
+
+  true
+}
+
+// Every set of dates that adds up, and whose year of death and age fit their marks.
+fn likely_dates(worn: Stone, known: Workshop) -> List<Text> {
+  spaces = worn.words_of(:dates)
+  years =
+    numbers_that_fit(known.first_year, known.last_year, worn.traces(spaces[death_year_position]))
+  ages = numbers_that_fit(0, greatest_age, worn.traces(spaces[age_position]))
+  years.flat_map(
+    died => ages.flat_map(age => handbook.possible_lives(died, age).map(life => life.phrase()))
+  )
+}
+
+fn numbers_that_fit(least: Int, greatest: Int, traces: [marks.Trace]) -> List<Int> {
+  List
+    .filled_by(greatest - least + 1, i => least + i)
+    .filter(number => marks.fits(letters.of_text("{number}"), traces))
+}
+
+// The supported readings of the word at this position in a part, in alphabetical order.
+pub fn Evidence.readings(self, part: Part, position: Size) -> List<List<Letter>> {
+  distinct(@accounts[part].map(account => account[position])).sorted()
+}
+
+// Whether one account has all of these readings, each at its position.
+pub fn Evidence.allows_together(self, part: Part, readings: [(Size, List<Letter>)]) -> Bool {
+  @accounts[part].any(
+    account => readings.all(((position, reading)) => account[position] == reading)
+  )
+}
+
+// What stands against a reading that fits the marks but isn't supported.
+pub type Objection =
+  | not_in_handbook
+  | against_habits
+  | against_companions(Text)
+  | against_rest_of_line
+  | against_dates(first_year: Int, last_year: Int)
+
+pub fn Evidence.objection(self, part: Part, reading: [Letter]) -> Objection {
+  word = letters.to_text(reading)
+  if part == :dates and word.to_int() is not none {
+    :against_dates(@workshop.first_year, @workshop.last_year)
+  } else if not is_stock_word(word, part, hand.all) {
+    :not_in_handbook
+  } else if not is_stock_word(word, part, @workshop.hands) {
+    :against_habits
+  } else if @workshop.shared.get(part) is some(shared) {
+    :against_companions(shared.join(" "))
+  } else {
+    :against_rest_of_line
+  }
+}
+
+fn is_stock_word(word: Str, part: Part, hands: [Hand]) -> Bool {
+  hands.any(carver => handbook.stock(part).any(phrase => carver.spell(phrase).has(word)))
+}
