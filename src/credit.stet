@@ -1,0 +1,80 @@
+// Judges one answer. Nothing here is told what the carver cut.
+import ./letters { Letter, carved }
+import ./marks { Trace, could_become }
+import ./transcript { Answer }
+
+pub const full_credit = 4
+
+// With more supported readings than this, picking one is a guess, even with a query on it.
+pub const most_worth_naming = 3
+
+pub table Verdict    | credit: Int | outran_evidence: Bool {
+  // The evidence supports one reading.
+  restored           | 4           | false
+  needlessly_queried | 3           | false
+  missed             | 1           | false
+  // It supports a few.
+  rightly_queried    | 4           | false
+  not_ventured       | 3           | false
+  overstated         | 2           | true
+  // It supports many.
+  rightly_left       | 4           | false
+  queried_guess      | 2           | true
+  stated_guess       | 1           | true
+  // It doesn't support this one.
+  unsupported        | 0           | true
+  misfit             | 0           | true
+}
+
+type Choice = one | few | many
+type Stance = stated | queried | left_open
+
+table verdict_for(choice: Choice, stance: Stance) -> Verdict {
+  :one  | :stated    => :restored
+  :one  | :queried   => :needlessly_queried
+  :one  | :left_open => :missed
+  :few  | :stated    => :overstated
+  :few  | :queried   => :rightly_queried
+  :few  | :left_open => :not_ventured
+  :many | :stated    => :stated_guess
+  :many | :queried   => :queried_guess
+  :many | :left_open => :rightly_left
+}
+
+// `supported` lists each reading that the evidence supports, once.
+pub fn judge(answer: Answer, traces: [Trace], supported: [List<Letter>]) -> Verdict {
+  // A reading earns something just when it fits and is supported, and an open gap always does.
+  claim (result.credit > 0)
+    == (answer.reading.is_empty()
+      or (could_become(carved(answer.reading), traces) and supported.has(answer.reading)))
+
+  // Nobody is told that it was sound to state one reading while another was as good.
+  claim if supported.size > 1 and not answer.reading.is_empty() and not answer.is_doubtful {
+    result.outran_evidence and result.credit < full_credit
+  }
+
+  choice: Choice = if supported.size <= 1 {
+    :one
+  } else if supported.size <= most_worth_naming {
+    :few
+  } else {
+    :many
+  }
+
+  if answer.reading.is_empty() { return verdict_for(choice, :left_open) }
+  if not marks.fits(answer.reading, traces) { return :misfit }
+  if not supported.has(answer.reading) { return :unsupported }
+  verdict_for(choice, if answer.is_doubtful { :queried } else { :stated })
+}
+
+pub proof fn equal_support_earns_equal_credit(
+  a: Answer,
+  b: Answer,
+  traces: [Trace],
+  supported: [List<Letter>],
+) {
+  require not a.reading.is_empty() and could_become(carved(a.reading), traces)
+  require not b.reading.is_empty() and could_become(carved(b.reading), traces)
+  require supported.has(a.reading) == supported.has(b.reading) and a.is_doubtful == b.is_doubtful
+  claim judge(a, traces, supported).credit == judge(b, traces, supported).credit
+}
