@@ -4,6 +4,7 @@ import ./hand { Hand }
 import ./handbook { Life }
 import ./letters
 import ./marks { Trace }
+import ./sheet { Sheet }
 import ./stone { Stone }
 
 // Carves a word and wears it. `wear` has a character for each column: `#` wears all of it, `^`, `-`
@@ -63,4 +64,31 @@ pub fn erase(edit face: Stone, index: Size, start: Int = 0, end: Int? = none) {
   for column in word.start + start..word.start + (end else word.width()) {
     for band in 0..3 { face.wear(column, word.line * 3 + band) }
   }
+}
+
+// Mary's stone, without the AR of her name, the town, or her age.
+pub fn worn_mary() -> Stone {
+  var face = cut(mary)
+  erase(edit face, 3, 6, 15)
+  erase(edit face, 7)
+  erase(edit face, 13)
+  face
+}
+
+// Types a reading into each gap in turn. A question mark queries it.
+pub fn filled_in(worn: Stone, readings: [Str]) -> Sheet {
+  var filled = Sheet.new(worn)
+  for reading in readings {
+    for key in reading.chars {
+      if letters.of_key(key) is some(letter) {
+        filled.type_letter(letter)
+      } else {
+        filled.toggle_doubt()
+      }
+    }
+
+    filled.move(1)
+  }
+
+  filled
 }

@@ -1,0 +1,66 @@
+// The learner's recording sheet: a worn stone, and what's been typed for each of its gaps.
+import ./letters { Letter }
+import ./marks { Misfit, Trace }
+import ./stone { Stone, Word }
+import ./transcript { Answer }
+
+// A word with a letter that the marks don't settle. `index` is its place among the stone's words.
+pub data Gap { index: Size, word: Word, answer: Answer = Answer {} }
+
+pub type Sheet {
+  pub readonly worn: Stone,
+  pub readonly gaps: List<Gap>,
+  pub readonly selected: Size,
+} where selected < gaps.size
+
+// The stone has to have a gap.
+pub fn Sheet.new(worn: Stone) -> Sheet {
+  var gaps = List<Gap>()
+  for index, word in worn.words {
+    if worn.read(word) is none { gaps.push(Gap { index, word }) }
+  }
+
+  Sheet { worn, gaps, selected: 0 }
+}
+
+pub fn Sheet.current(self) -> read Gap { @gaps[@selected] }
+
+pub fn Sheet.traces(self, gap: Gap) -> [Trace] { @worn.traces(gap.word) }
+
+// Why the gap's reading doesn't fit. It's none if it does, or if the gap is left open.
+pub fn Sheet.misfit(self, gap: Gap) -> Misfit? {
+  if gap.answer.reading.is_empty() { none } else { marks.misfit(gap.answer.reading, @traces(gap)) }
+}
+
+// Moves that many gaps on, and comes round again at either end.
+pub fn Sheet.move(edit self, steps: Int) { @selected = (@selected + steps).floor_mod(@gaps.size) }
+
+// A reading may overrun its gap, so that the learner can see by how much. It stops growing once
+// it's wider than the whole stone.
+pub fn Sheet.type_letter(edit self, letter: Letter) {
+  if letters.width(@current().answer.reading) <= stone.width {
+    @gaps[@selected].answer.reading.push(letter)
+  }
+}
+
+pub fn Sheet.erase_letter(edit self) {
+  _ = @gaps[@selected].answer.reading.pop()
+  if @current().answer.reading.is_empty() { @clear() }
+}
+
+pub fn Sheet.clear(edit self) { @gaps[@selected].answer = Answer {} }
+
+pub fn Sheet.toggle_doubt(edit self) {
+  @gaps[@selected].answer.is_doubtful = not @current().answer.is_doubtful
+}
+
+// A line of text for each line of the stone.
+pub fn Sheet.transcript(self) -> List<Text> {
+  var lines = List.filled(stone.line_count, List<Text>())
+  for index, word in @worn.words {
+    answer = @gaps.first_where(gap => gap.index == index)?.answer else Answer {}
+    lines[word.line].push(transcript.of_word(answer, @worn.traces(word)))
+  }
+
+  lines.map(words => words.join(" "))
+}
