@@ -1,0 +1,58 @@
+import ./epitaph { Epitaph }
+import ./exercise
+import ./samples { companions, cut, erase, filled_in, mary, worn_mary }
+import ./weather { Wear }
+
+fn reviewed(readings: [Str], worn: Stone = worn_mary()) -> Review {
+  Review.of(filled_in(worn, readings), companions())
+}
+
+fn verdicts(readings: [Str]) -> List<Verdict> {
+  reviewed(readings).findings.map(finding => finding.verdict)
+}
+
+test "each gap is judged by its own evidence" {
+  expect verdicts(["mary", "york?", "59?"]) == [:restored, :rightly_queried, :rightly_queried]
+  expect verdicts(["", "york", "39"]) == [:missed, :overstated, :unsupported]
+  expect reviewed(["", "york", "39"]).credit() == 3 and reviewed([]).possible_credit() == 12
+}
+
+test "what the carver cut earns no more than its rival" {
+  expect verdicts(["mary", "bath?", "58?"]) == verdicts(["mary", "york?", "59?"])
+  expect verdicts(["mary", "bath", "58"]) == verdicts(["mary", "york", "59"])
+}
+
+test "stones that look the same get the same review, whatever was carved" {
+  var york = cut(mary), bath = cut(Epitaph { ..mary, description: "LATE OF BATH" })
+  erase(edit york, 7)
+  erase(edit bath, 7)
+  reading = each("york", "york?", "bath", "hull", "")
+  expect reviewed([reading], york) == reviewed([reading], bath)
+}
+
+test "a reading that earns nothing is told why" {
+  expect reviewed(["mar", "bury", "39"]).findings.map(finding => finding.fault)
+    == [:marks(:too_short(4)), :sense(:not_in_handbook), :sense(:against_dates(1760, 1800))]
+}
+
+test "readings that can't all be right are pointed out" {
+  var face = cut(mary)
+  erase(edit face, 9)
+  erase(edit face, 13)
+  expect reviewed(["1740?", "59?"], face).clashes
+    == [[letters.of_text("1740"), letters.of_text("59")]]
+  expect reviewed(["1740?", each("40?", "")], face).clashes.is_empty()
+}
+
+test "every stone can be finished for full credit" (number: u32, wear: Wear) {
+  made = exercise.invent(number, wear)
+  blank = Review.of(Sheet.new(made.worn), made.companions)
+  best = blank.findings.map(finding => match finding.supported.size {
+    1 => made.original[finding.gap.index]
+    2..=3 => letters.to_text(finding.supported[1]) + "?"
+    else => ""
+  })
+
+  done = Review.of(filled_in(made.worn, best.map(reading => reading[..])), made.companions)
+  expect done.credit() == done.possible_credit() > 0
+}
