@@ -1,6 +1,8 @@
 // Invents a workshop, three of its better-preserved stones, and a worn one to restore.
 import random { Rng }
+import ./credit
 import ./epitaph { Epitaph }
+import ./evidence
 import ./hand
 import ./handbook { Life, Part, working_years }
 import ./stone { Stone }
@@ -12,10 +14,17 @@ const earliest_workshop = 1660
 const latest_workshop = 1850
 const youngest = 18
 const oldest = 95
+const weathering_tries = 6
 
 // `original` has what the carver cut for each of the worn stone's words. It's shown after the
 // review, and plays no part in it.
-pub data Exercise { worn: Stone, companions: List<Stone>, original: List<Text> }
+pub data Exercise {
+  number: Int,
+  wear: Wear,
+  worn: Stone,
+  companions: List<Stone>,
+  original: List<Text>,
+}
 
 pub fn invent(number: Int, wear: Wear) -> Exercise {
   var rng = random.new(number)
@@ -25,10 +34,35 @@ pub fn invent(number: Int, wear: Wear) -> Exercise {
     wordings[..companion_count].map(words => weather.sheltered(stone.carve(words), edit rng))
   wording = wordings[companion_count]
   Exercise {
-    worn: weather.weathered(stone.carve(wording), wear, edit rng),
+    number,
+    wear,
+    worn: wear_instructively(stone.carve(wording), wear, companions, edit rng),
     companions,
     original: wording.map(word => word.text),
   }
+}
+
+// Most wear leaves just one reading of each gap, and the lesson is in the gaps that have two or
+// three. So this tries a few times for such a gap. It doesn't insist, or the learner could count on
+// one.
+fn wear_instructively(fresh: Stone, wear: Wear, companions: [Stone], edit rng: Rng) -> Stone {
+  for _ in 1..weathering_tries {
+    worn = weather.weathered(fresh, wear, edit rng)
+    if has_close_call(worn, companions) { return worn }
+  }
+
+  weather.weathered(fresh, wear, edit rng)
+}
+
+fn has_close_call(worn: Stone, companions: [Stone]) -> Bool {
+  found = evidence.weigh(worn, companions)
+  for part in Part.all {
+    for position in 0..worn.words_of(part).size {
+      if 1 < found.readings(part, position).size <= credit.most_worth_naming { return true }
+    }
+  }
+
+  false
 }
 
 // The companions' epitaphs, and then the worn stone's.

@@ -34,3 +34,8 @@ fn gaps_in_ten_stones(wear: Wear) -> Int {
 test "heavier wear leaves more gaps" {
   expect gaps_in_ten_stones(:light) < gaps_in_ten_stones(:moderate) < gaps_in_ten_stones(:heavy)
 }
+
+test "most stones have a gap with two or three readings, but not all" {
+  made = List.filled_by(40, number => invent(number, :light))
+  expect 28 <= made.count(each_one => has_close_call(each_one.worn, each_one.companions)) < 40
+}

@@ -5,6 +5,7 @@ import screen_io { ScreenIo }
 import terminal
 import extra/term_ui as ui
 import ./app { App }
+import ./exercise
 import ./view
 import ./weather { Wear }
 
@@ -46,7 +47,7 @@ fn main() -> u8 {
     1 + Random.below(greatest_random_stone)
   }
 
-  var app = App.new(number, options.wear)
+  var app = App.new(exercise.invent(number, options.wear))
   ending = run_on_screen(edit app) catch e {
     return io.report(1, "inscription: can't use the terminal: {e}")
   }

@@ -1,5 +1,6 @@
 // Worn words, made by hand for the tests.
 import ./epitaph { Epitaph }
+import ./exercise { Exercise }
 import ./hand { Hand }
 import ./handbook { Life }
 import ./letters
@@ -73,6 +74,11 @@ pub fn worn_mary() -> Stone {
   erase(edit face, 7)
   erase(edit face, 13)
   face
+}
+
+pub fn mary_exercise() -> Exercise {
+  original = mary.wording(plain_hand).map(word => word.text)
+  Exercise { number: 1, wear: :light, worn: worn_mary(), companions: companions(), original }
 }
 
 // Types a reading into each gap in turn. A question mark queries it.

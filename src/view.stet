@@ -32,7 +32,7 @@ pub fn show(edit state: App) {
 }
 
 fn screen(edit state: App) {
-  ui.label("Stone {state.number}, {state.wear.name} wear", style: styles.muted)
+  ui.label("Stone {state.exercise.number}, {state.exercise.wear.name} wear", style: styles.muted)
   show_picture(picture.of_sheet(state.sheet))
   entry(edit state)
 }

@@ -1,5 +1,6 @@
-// A Session runs the view with no terminal. Most of these tests use stone 1, whose gaps were cut as
-// 1728, 1766, AGED and 37.
+// A Session runs the view with no terminal. These tests use Mary's stone, whose gaps were cut as
+// MARY, YORK and 59.
+import ./samples
 
 const left = "\x1b[D"
 const right = "\x1b[C"
@@ -9,7 +10,7 @@ const escape = "\x1b"
 type Player { state: App, session: ui.Session }
 
 fn Player.new(size: (Int, Int) = (80, 24)) -> Player {
-  Player { state: App.new(1, :light), session: ui.Session.new(size) }
+  Player { state: App.new(samples.mary_exercise()), session: ui.Session.new(size) }
 }
 
 // Returns the text on the screen after these keys are typed.
@@ -27,28 +28,28 @@ fn screen_after(keys: Str, size: (Int, Int) = (80, 24)) -> Text {
 test "the whole stone and its prompt fit on an ordinary terminal" {
   rows = screen_after("").lines()
   expect rows[1].contains("╭") and rows[20].contains("┘")
-  expect rows[21].contains("Gap 1 of 4, 16 wide") and rows[23].contains("Esc quit")
+  expect rows[21].contains("Gap 1 of 3, 20 wide") and rows[23].contains("Esc quit")
 }
 
 test "the screen says how a reading stands against the marks as it's typed" {
-  expect screen_after("17").contains("It leaves 8 columns of the gap empty.")
-  expect screen_after("1728").contains("It fits the marks.")
-  expect screen_after("17281").contains("It overruns the gap by 4 columns.")
-  expect screen_after("17281\x7f").contains("It fits the marks.")
-  expect screen_after("18").contains("It needs a stroke where the stone is smooth.")
-  expect screen_after("l").contains("It needs a stroke where the stone is smooth.")
+  expect screen_after("ma").contains("It leaves 9 columns of the gap empty.")
+  expect screen_after("mary").contains("It fits the marks.")
+  expect screen_after("maryy").contains("It overruns the gap by 4 columns.")
+  expect screen_after("maryy\x7f").contains("It fits the marks.")
+  expect screen_after("mare").contains("It needs a stroke where the stone is smooth.")
+  expect screen_after("l").contains("It leaves out a stroke that survives.")
 }
 
 test "Enter goes on only from a reading that fits, or from an open gap" {
-  expect screen_after("1728\r").contains("Gap 2 of 4")
-  expect screen_after("\r").contains("Gap 2 of 4")
-  expect screen_after("172\r").contains("Gap 1 of 4")
+  expect screen_after("mary\r").contains("Gap 2 of 3")
+  expect screen_after("\r").contains("Gap 2 of 3")
+  expect screen_after("mar\r").contains("Gap 1 of 3")
 }
 
 test "each gap keeps its reading until it's cleared" {
-  expect screen_after("1728?{right}{right}aGé d{left}{left}").contains("wide: 1728 (?)")
+  expect screen_after("mary?{right}{right}aGé d{left}{left}").contains("wide: MARY (?)")
   expect screen_after("{left}{left}aGé d").contains("wide: AGD")
-  expect screen_after("1728?{delete}") == screen_after("")
+  expect screen_after("mary?{delete}") == screen_after("")
 }
 
 test "Esc asks before quitting, and the answer isn't typed into the gap" {
@@ -61,7 +62,7 @@ test "Esc asks before quitting, and the answer isn't typed into the gap" {
 
 test "a window that's too small says so, and takes no readings" {
   var player = Player.new(each((77, 24), (80, 23)))
-  expect player.press("17").contains("A stone needs 78 columns and 24 rows.")
+  expect player.press("ma").contains("A stone needs 78 columns and 24 rows.")
   player.session.resize((80, 24))
   expect player.press("") == screen_after("")
 }

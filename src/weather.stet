@@ -6,9 +6,9 @@ import ./stone { Stone, Word }
 
 // How many words lose a patch, and how many flakes of a stroke's size come off the whole face.
 pub table Wear | patches: Int | flakes: Int {
-  light        | 2            | 30
-  moderate     | 4            | 50
-  heavy        | 7            | 80
+  light        | 2            | 18
+  moderate     | 4            | 30
+  heavy        | 6            | 55
 }
 
 const flakes_on_sheltered = 30
@@ -20,9 +20,18 @@ const greatest_patch_radius = 13
 
 pub fn weathered(fresh: Stone, wear: Wear, edit rng: Rng) -> Stone {
   var face = copy fresh
-  for word in rng.sample(fresh.words, wear.patches) { lose_patch(edit face, word, edit rng) }
+  for word in patched_words(fresh, wear, edit rng) { lose_patch(edit face, word, edit rng) }
   for _ in 0..wear.flakes { lose_flake(edit face, edit rng) }
   face
+}
+
+// One patch always falls on a name. None is aimed at BORN, DIED or AGED, which are on every stone
+// and would be dull to restore.
+fn patched_words(fresh: Stone, wear: Wear, edit rng: Rng) -> List<Word> {
+  name = fresh.words_of(if rng.chance(0.6) { :forename } else { :surname })[0]
+  labels = fresh.words_of(:dates).chunks(2).map(label_and_figure => label_and_figure[0])
+  others = fresh.words.filter(word => word != name and not labels.has(word))
+  rng.sample(others, wear.patches - 1) + [name]
 }
 
 // A stone that has flaked a little, and on which the marks still settle every letter.
