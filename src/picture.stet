@@ -64,6 +64,12 @@ pub fn of_stone(face: Stone) -> Frame {
   frame
 }
 
+// A word in block letters, as three rows of text.
+pub fn lettering(word: [Letter]) -> List<Text> {
+  columns = letters.carve(word)
+  List.filled_by(band_count, band => columns.map(column => solid(column[band])).join(""))
+}
+
 // The worn stone, with the readings chalked on it and a bar on each side of the selected gap.
 pub fn of_sheet(notes: Sheet) -> Frame {
   var frame = of_stone(notes.worn)
@@ -76,6 +82,14 @@ pub fn of_sheet(notes: Sheet) -> Frame {
   }
 
   frame
+}
+
+// The same, cut down to the selected gap's line.
+pub fn of_selected_line(notes: Sheet) -> Frame {
+  var strip = Frame.new((width, band_count))
+  top = 1 + notes.current().word.line * band_count
+  for row, runs in of_sheet(notes).runs()[top..top + band_count] { strip.put_row(0, row, runs) }
+  strip
 }
 
 // Chalk goes only on worn cells, and never hides a surviving stroke. Where the reading clashes with

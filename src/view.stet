@@ -1,9 +1,11 @@
 // What the screen shows, and what each key does.
 import extra/term_ui as ui
 import extra/tui { Frame, Run, Style }
-import ./app { App }
+import ./app { App, Page }
+import ./handbook_page
 import ./letters
 import ./picture
+import ./prose
 import ./sheet { Sheet }
 import ./styles
 import ./wording
@@ -32,23 +34,80 @@ pub fn show(edit state: App) {
 }
 
 fn screen(edit state: App) {
-  ui.label("Stone {state.exercise.number}, {state.exercise.wear.name} wear", style: styles.muted)
+  page_titles(edit state)
+  match state.page {
+    :stone => stone_page(edit state)
+    :handbook => lookup_page(edit state)
+    :workshop => workshop_page(edit state)
+  }
+}
+
+fn page_titles(edit state: App) {
+  ui.row(() => {
+    for page in Page.all {
+      ui.label(" {page.title} ", style: Style { reverse: page == state.page })
+    }
+
+    ui.spacer()
+    ui.label("No. {state.exercise.number}, {state.exercise.wear.name} wear", style: styles.muted)
+  })
+
+  // Tab would otherwise move the focus between widgets.
+  ui.intercept_keys(event => {
+    :key(:tab, mods) = event else return false
+    if not state.is_confirming_quit {
+      state.turn_page(if mods.has_shift { -1 } else { 1 })
+    }
+
+    true
+  })
+}
+
+fn stone_page(edit state: App) {
   show_picture(picture.of_sheet(state.sheet))
   entry(edit state)
+  key_hints("←→ gap   ? query   Del clear   Enter next")
+  if ui.is_pressed(:up) { state.sheet.move(-1) }
+  if ui.is_pressed(:down) { state.sheet.move(1) }
+}
+
+// The gap stays in view, so that one stock word after another can be tried in it.
+fn lookup_page(edit state: App) {
+  part = state.sheet.current().word.part
+  show_picture(picture.of_selected_line(state.sheet))
+  prose.show("handbook {part.name}", handbook_page.of_part(part))
+  entry(edit state)
+  key_hints("←→ gap   ? query   ↑↓ scroll   Enter next")
+}
+
+fn workshop_page(edit state: App) {
+  companions = state.exercise.companions
+  show_picture(picture.of_stone(companions[state.companion]))
+  ui.label(
+    "Stone {state.companion + 1} of {companions.size} by the same carver",
+    style: styles.selected,
+  )
+  ui.label("Note the spelling, the year of death, and any wording that they all share.")
+  key_hints("←→ other stones")
+  if ui.is_pressed(:left) { state.turn_companion(-1) }
+  if ui.is_pressed(:right) { state.turn_companion(1) }
+}
+
+fn key_hints(for_page: Str) {
+  ui.label("{for_page}   Tab page   Esc quit", style: styles.muted)
 }
 
 fn show_picture(drawn: Frame) {
   ui.canvas(height: :fixed(drawn.rows), (edit frame) => frame.put_frame(0, 0, drawn))
 }
 
-// The three rows in which the selected gap's reading is typed.
+// The two rows in which the selected gap's reading is typed.
 fn entry(edit state: App) {
   prompt(state.sheet)
   ui.styled_text([standing(state.sheet)], wraps: false)
-  ui.label("←→ gap   ? query   Del clear   Enter next   Esc quit", style: styles.muted)
 
-  if ui.is_pressed(:left) or ui.is_pressed(:up) { state.sheet.move(-1) }
-  if ui.is_pressed(:right) or ui.is_pressed(:down) { state.sheet.move(1) }
+  if ui.is_pressed(:left) { state.sheet.move(-1) }
+  if ui.is_pressed(:right) { state.sheet.move(1) }
   if ui.is_pressed(:enter) { state.accept_reading() }
   if ui.is_pressed(:backspace) { state.sheet.erase_letter() }
   if ui.is_pressed(:delete) { state.sheet.clear() }

@@ -4,6 +4,8 @@ import ./samples
 
 const left = "\x1b[D"
 const right = "\x1b[C"
+const down = "\x1b[B"
+const back_tab = "\x1b[Z"
 const delete = "\x1b[3~"
 const escape = "\x1b"
 
@@ -65,4 +67,23 @@ test "a window that's too small says so, and takes no readings" {
   expect player.press("ma").contains("A stone needs 78 columns and 24 rows.")
   player.session.resize((80, 24))
   expect player.press("") == screen_after("")
+}
+
+test "the handbook opens at the selected gap's part, and takes readings too" {
+  expect screen_after("\t").contains("Forenames")
+  expect screen_after("\tmary").contains("⣤⠛⠛⣤ ⣿⠛⠛⣤")
+  expect screen_after("\tmary\r").contains("Descriptions")
+  expect screen_after("\tmary{back_tab}") == screen_after("mary")
+}
+
+test "the handbook scrolls down to the alphabet" {
+  nop = "█▄ █ ▄▀▀▄ █▀▀▄ ▄▀▀▄"
+  expect not screen_after("\t").contains(nop) and screen_after("\t" + down.repeat(20)).contains(nop)
+}
+
+test "the workshop's page goes round its three stones, and takes no readings" {
+  expect screen_after("\t\t").contains("Stone 1 of 3")
+  expect screen_after("\t\t{left}").contains("Stone 3 of 3")
+  expect screen_after("\t\t{right}").lines()[..21] != screen_after("\t\t").lines()[..21]
+  expect screen_after("\t\tmary{back_tab}{back_tab}") == screen_after("")
 }
