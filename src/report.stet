@@ -1,0 +1,130 @@
+// The transcript and the review, as they're shown and printed.
+import extra/tui { Run }
+import ./credit { Verdict }
+import ./evidence { Objection }
+import ./exercise { Exercise }
+import ./letters { Letter }
+import ./prose { Paragraph, blank, heading, plain }
+import ./review { Finding, Review }
+import ./sheet { Sheet }
+import ./styles
+import ./wording
+
+const indent = 2
+const most_readings_listed = 8
+
+fn transcript_lines(notes: Sheet) -> List<Paragraph> {
+  notes.transcript().map(line => plain(line, 2 * indent, styles.strong))
+}
+
+// The transcript so far, before it's handed in.
+pub fn draft(notes: Sheet) -> List<Paragraph> {
+  var page = [blank()] + transcript_lines(notes) + [
+    blank(),
+    plain("[AB] is restored, (?) is queried, and [---] is left open.", style: styles.muted),
+    blank(),
+  ]
+
+  for at, gap in notes.gaps {
+    misfit = notes.misfit(gap) else continue
+    reading = letters.to_text(gap.answer.reading)
+    warning =
+      "{reading} doesn't fit gap {at + 1}, and will earn nothing. {wording.of_misfit(misfit)}"
+    page.push(plain(warning, style: styles.bad))
+  }
+
+  page
+}
+
+pub fn of_review(done: Review, notes: Sheet, made: Exercise) -> List<Paragraph> {
+  title = "Stone {made.number}, {made.wear.name} wear: {done.credit()} of {done.possible_credit()}"
+  guesses = done.findings
+      .filter(finding => finding.verdict.outran_evidence)
+      .flat_map(finding => entry(finding, made))
+    + done.clashes.map(readings => plain(clash(readings), indent, styles.bad))
+  others = done.findings
+    .filter(finding => not finding.verdict.outran_evidence)
+    .flat_map(finding => entry(finding, made))
+  [blank(), heading(title), blank()]
+    + transcript_lines(notes)
+    + section("Guesses that outran the evidence", guesses)
+    + section("Answers that kept within it", others)
+}
+
+fn section(title: Str, take entries: List<Paragraph>) -> List<Paragraph> {
+  [blank(), heading(title)] + if entries.is_empty() { [plain("None.", indent)] } else { entries }
+}
+
+fn entry(finding: Finding, made: Exercise) -> List<Paragraph> {
+  verdict = finding.verdict
+  style = if verdict.outran_evidence {
+    styles.bad
+  } else if verdict.credit == credit.full_credit {
+    styles.good
+  } else {
+    styles.selected
+  }
+
+  score = Run { text: "{verdict.credit}/{credit.full_credit}  ", style }
+  word = Run { text: finding.written, style: styles.strong }
+  place = Run { text: ", line {finding.gap.word.line + 1}. {remark(verdict)}" }
+  [
+    Paragraph { runs: [score, word, place], indent },
+    plain(grounds(finding, made.original[finding.gap.index]), indent + score.text.size),
+  ]
+}
+
+pub table remark(verdict: Verdict) -> Str {
+  :restored           => "Soundly restored."
+  :needlessly_queried => "Right, and it needed no query."
+  :missed             => "This could have been restored."
+  :rightly_queried    => "Rightly queried."
+  :not_ventured       => "A queried reading was possible."
+  :overstated         => "This needed a query."
+  :rightly_left       => "Rightly left open."
+  :queried_guess      => "Too uncertain, even with a query."
+  :stated_guess       => "A guess, stated as a fact."
+  :unsupported        => "It fits, but isn't supported."
+  :misfit             => "Your reading didn't fit."
+}
+
+fn grounds(finding: Finding, original: Str) -> Text {
+  reading = letters.to_text(finding.gap.answer.reading)
+  fault = match finding.fault {
+    none => ""
+    some(:marks(misfit)) => "You read {reading}. {wording.of_misfit(misfit)} "
+    some(:sense(objection)) => "{explain(objection, reading)} "
+  }
+
+  fault
+    + if finding.supported.size == 1 {
+      "The evidence allows only {listed(finding.supported)}."
+    } else {
+      "The evidence allows {listed(finding.supported)} equally. The carver cut {original}, but you couldn't have known."
+    }
+}
+
+fn explain(objection: Objection, reading: Str) -> Text {
+  match objection {
+    :not_in_handbook => "The handbook doesn't have {reading} for this place."
+    :against_habits => "This carver wouldn't have spelled it {reading}."
+    :against_companions(phrase) => "The workshop's stones all have {phrase}."
+    :against_rest_of_line => "No stock phrase with {reading} there fits the whole line."
+    :against_dates(first, last) =>
+      "With {reading}, the dates can't add up to a death from {first} to {last}."
+  }
+}
+
+fn clash(readings: [List<Letter>]) -> Text {
+  "Each of {listed(readings)} is possible, but they can't all be right together."
+}
+
+fn listed(readings: [List<Letter>]) -> Text {
+  var words = readings.first_items(most_readings_listed).map(reading => letters.to_text(reading))
+  if readings.size > words.size {
+    words.push((readings.size - words.size).with_noun("other", "others"))
+  }
+
+  last = words.pop() else panic("there are no readings to list")
+  if words.is_empty() { last } else { "{words.join(", ")} and {last}" }
+}

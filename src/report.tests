@@ -1,0 +1,48 @@
+import ./samples { erase, filled_in, mary_exercise }
+
+fn reported(readings: [Str], made: Exercise = mary_exercise()) -> Text {
+  notes = filled_in(made.worn, readings)
+  prose.to_text(of_review(Review.of(notes, made.companions), notes, made))
+}
+
+test "a review has the transcript, and then the guesses that outran the evidence" {
+  expect reported(["mary", "york", "39?"]) == """
+
+    Stone 1, light wear: 6 of 12
+
+        IN MEMORY OF
+        M[AR]Y HALL
+        LATE OF [YORK]
+        BORN 1721
+        DIED 1780 AGED [39](?)
+        REST IN PEACE
+
+    Guesses that outran the evidence
+      2/4  [YORK], line 3. This needed a query.
+           The evidence allows BATH and YORK equally. The carver cut YORK, but you couldn't have known.
+      0/4  [39](?), line 5. It fits, but isn't supported.
+           With 39, the dates can't add up to a death from 1760 to 1800. The evidence allows 58 and 59 equally. The carver cut 59, but you couldn't have known.
+
+    Answers that kept within it
+      4/4  M[AR]Y, line 2. Soundly restored.
+           The evidence allows only MARY.
+    """
+}
+
+test "careful work has no guesses to review" {
+  expect reported(["mary", "bath?", "58?"]).contains("outran the evidence\n  None.")
+}
+
+test "a reading that doesn't fit is named in the draft and in the review" {
+  notes = filled_in(samples.worn_mary(), ["mar"])
+  expect prose.to_text(draft(notes)).contains("MAR doesn't fit gap 1, and will earn nothing.")
+  expect reported(["mar"]).contains("You read MAR. It leaves 4 columns of the gap empty.")
+}
+
+test "a long list of readings is cut short, and readings that clash are named" {
+  var made = mary_exercise()
+  erase(edit made.worn, 9)
+  text = reported(["", "", "1740?", "59?"], made)
+  expect text.contains("allows 10, 11, 12, 13, 14, 15, 16, 17 and 82 others equally")
+  expect text.contains("Each of 1740 and 59 is possible, but they can't all be right together.")
+}
