@@ -52,6 +52,9 @@ fn main() -> u8 {
     return io.report(1, "inscription: can't use the terminal: {e}")
   }
 
+  // The screen is gone now, so this leaves the results where they can be read and copied.
+  for report in app.reports { Console.print(report) }
+
   match ending {
     :quit => 0
     :interrupted => 130  // as a shell reports Ctrl-C

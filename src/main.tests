@@ -36,3 +36,18 @@ test "it says so if there's no terminal" {
   Terminal.attached = false
   expect main() == 1 and Log.lines.any(line => line.contains("can't use the terminal"))
 }
+
+test "the review is printed once the screen is gone, however the program ends" {
+  run_as_written()
+  Env.arguments = ["--stone", "7", "--wear", "heavy"]
+  Stdin.after(1s, "\t\t\t\ry")
+  Stdin.after(2s, each("\x03", "\x1by"))
+  _ = main()
+  (_, some(printed)) = Stdout.out.cut_bytes("\x1b[?1049l") else panic("the screen wasn't put back")
+  expect printed.contains("Stone 7, heavy wear: ") and printed.contains("[---]")
+}
+
+test "a wrong option is refused" {
+  Env.arguments = each(["--wear", "none"], ["--stone", "-1"], ["--stone", "4294967296"])
+  expect main() == 2
+}

@@ -1,11 +1,13 @@
 // What the screen shows, and what each key does.
 import extra/term_ui as ui
 import extra/tui { Frame, Run, Style }
-import ./app { App, Page }
+import ./app { App, Page, Question }
+import ./credit
 import ./handbook_page
 import ./letters
 import ./picture
 import ./prose
+import ./report
 import ./sheet { Sheet }
 import ./styles
 import ./wording
@@ -29,8 +31,8 @@ pub fn show(edit state: App) {
     }
   })
 
-  if ui.is_pressed(:escape) { state.is_confirming_quit = true }
-  if state.is_confirming_quit { quit_dialog(edit state) }
+  if ui.is_pressed(:escape) { state.question = :quit }
+  if state.question is some(question) { ask(edit state, question) }
 }
 
 fn screen(edit state: App) {
@@ -39,6 +41,7 @@ fn screen(edit state: App) {
     :stone => stone_page(edit state)
     :handbook => lookup_page(edit state)
     :workshop => workshop_page(edit state)
+    :transcript => transcript_page(edit state)
   }
 }
 
@@ -55,7 +58,7 @@ fn page_titles(edit state: App) {
   // Tab would otherwise move the focus between widgets.
   ui.intercept_keys(event => {
     :key(:tab, mods) = event else return false
-    if not state.is_confirming_quit {
+    if state.question is none {
       state.turn_page(if mods.has_shift { -1 } else { 1 })
     }
 
@@ -67,8 +70,8 @@ fn stone_page(edit state: App) {
   show_picture(picture.of_sheet(state.sheet))
   entry(edit state)
   key_hints("←→ gap   ? query   Del clear   Enter next")
-  if ui.is_pressed(:up) { state.sheet.move(-1) }
-  if ui.is_pressed(:down) { state.sheet.move(1) }
+  if ui.is_pressed(:up) { state.move_gap(-1) }
+  if ui.is_pressed(:down) { state.move_gap(1) }
 }
 
 // The gap stays in view, so that one stock word after another can be tried in it.
@@ -93,6 +96,18 @@ fn workshop_page(edit state: App) {
   if ui.is_pressed(:right) { state.turn_companion(1) }
 }
 
+fn transcript_page(edit state: App) {
+  if state.review is some(done) {
+    prose.show("review", report.of_review(done, state.sheet, state.exercise))
+    key_hints("↑↓ scroll   n next stone")
+    if ui.is_pressed(:char('n')) or ui.is_pressed(:char('N')) { state.next_stone() }
+  } else {
+    prose.show("draft", report.draft(state.sheet))
+    key_hints("Enter hand it in for review")
+    if ui.is_pressed(:enter) { state.question = :hand_in }
+  }
+}
+
 fn key_hints(for_page: Str) {
   ui.label("{for_page}   Tab page   Esc quit", style: styles.muted)
 }
@@ -104,18 +119,18 @@ fn show_picture(drawn: Frame) {
 // The two rows in which the selected gap's reading is typed.
 fn entry(edit state: App) {
   prompt(state.sheet)
-  ui.styled_text([standing(state.sheet)], wraps: false)
+  ui.styled_text([standing(state)], wraps: false)
 
-  if ui.is_pressed(:left) { state.sheet.move(-1) }
-  if ui.is_pressed(:right) { state.sheet.move(1) }
+  if ui.is_pressed(:left) { state.move_gap(-1) }
+  if ui.is_pressed(:right) { state.move_gap(1) }
   if ui.is_pressed(:enter) { state.accept_reading() }
-  if ui.is_pressed(:backspace) { state.sheet.erase_letter() }
-  if ui.is_pressed(:delete) { state.sheet.clear() }
-  if ui.is_pressed(:char('?')) { state.sheet.toggle_doubt() }
+  if ui.is_pressed(:backspace) { state.amend((edit notes) => notes.erase_letter()) }
+  if ui.is_pressed(:delete) { state.amend((edit notes) => notes.clear()) }
+  if ui.is_pressed(:char('?')) { state.amend((edit notes) => notes.toggle_doubt()) }
   ui.on_event(event => {
     :key(:char(key), :plain) = event else return false
     letter = letters.of_key(key) else return false
-    state.sheet.type_letter(letter)
+    state.amend((edit notes) => notes.type_letter(letter))
     true
   })
 }
@@ -133,8 +148,17 @@ fn prompt(notes: Sheet) {
   })
 }
 
-// This speaks only of the marks. Weighing the rest of the evidence is left to the learner.
-fn standing(notes: Sheet) -> Run {
+// Until the sheet is handed in, this speaks only of the marks. Weighing the rest of the evidence is
+// left to the learner.
+fn standing(state: App) -> Run {
+  notes = state.sheet
+  if state.review is some(done) {
+    verdict = done.findings[notes.selected].verdict
+    return Run {
+      text: "Handed in, for {verdict.credit} of {credit.full_credit}. {report.remark(verdict)}",
+    }
+  }
+
   gap = notes.current()
   if gap.answer.reading.is_empty() {
     return Run { text: "Type the whole word between the bars, or leave it open." }
@@ -150,12 +174,27 @@ fn standing(notes: Sheet) -> Run {
   }
 }
 
-fn quit_dialog(edit state: App) {
-  ui.dialog("quit", "Stop for today?", () => {
-    ui.text("Readings that you haven't handed in are lost.")
-    if ui.is_pressed(:char('y'), help: "quit") { ui.quit() }
-    if ui.is_pressed(:char('n'), help: "carry on") or ui.is_pressed(:escape) {
-      state.is_confirming_quit = false
+fn ask(edit state: App, question: Question) {
+  (title, detail) = match question {
+    :hand_in => ("Hand in this transcript?", "You can't change it afterwards.")
+    :quit if state.review is none => ("Stop for today?", "This stone's readings will be lost.")
+    :quit => ("Stop for today?", "Your reviews will be printed.")
+  }
+
+  ui.dialog(question.name, title, () => {
+    ui.text(detail)
+    if ui.is_pressed(:char('y'), help: "yes") or ui.is_pressed(:char('Y')) {
+      state.question = none
+      match question {
+        :hand_in => state.hand_in()
+        :quit => ui.quit()
+      }
+    }
+
+    if ui.is_pressed(:char('n'), help: "no")
+        or ui.is_pressed(:char('N'))
+        or ui.is_pressed(:escape) {
+      state.question = none
     }
 
     ui.key_help()

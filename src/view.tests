@@ -1,5 +1,6 @@
 // A Session runs the view with no terminal. These tests use Mary's stone, whose gaps were cut as
 // MARY, YORK and 59.
+import ./review
 import ./samples
 
 const left = "\x1b[D"
@@ -86,4 +87,64 @@ test "the workshop's page goes round its three stones, and takes no readings" {
   expect screen_after("\t\t{left}").contains("Stone 3 of 3")
   expect screen_after("\t\t{right}").lines()[..21] != screen_after("\t\t").lines()[..21]
   expect screen_after("\t\tmary{back_tab}{back_tab}") == screen_after("")
+}
+
+// Restores the whole stone soundly, which leads to the transcript.
+const careful = "mary\ryork?\r58?\r"
+
+test "the last gap leads to the transcript, which gives no verdicts away" {
+  draft = screen_after(careful)
+  expect draft.contains("M[AR]Y HALL") and draft.contains("AGED [58](?)")
+  expect not draft.contains("evidence")
+}
+
+test "handing in has to be confirmed, and brings the review" {
+  expect screen_after("{careful}\r\r\t").contains("Hand in this transcript?")
+  expect screen_after("{careful}\rn") == screen_after(careful)
+  expect screen_after("{careful}\ry").contains("Stone 1, light wear: 12 of 12")
+}
+
+test "a sheet that's handed in can be looked at, and not changed" {
+  looking = screen_after("{careful}\ry\t")
+  expect looking.contains("Handed in, for 4 of 4. Soundly restored.")
+  expect screen_after("{careful}\ry\tx?\x7f\x7f{delete}") == looking
+}
+
+test "good work leads on to a stone that's more worn, and the reviews are kept" {
+  var player = Player.new()
+  expect player.press("{careful}\ryn").contains("No. 2, moderate wear")
+  expect player.state.reports.size == 1 and player.state.review is none
+  expect screen_after("\r\r\r\ryn").contains("No. 2, light wear")
+}
+
+const some_keys: List<Text> = [
+  "\r",
+  "\r",
+  "\r",
+  "\t",
+  back_tab,
+  left,
+  right,
+  down,
+  delete,
+  escape,
+  "\x7f",
+  "?",
+  "y",
+  "n",
+  "m",
+  "5",
+]
+
+test "whatever is pressed, a stone is reviewed once, as it was handed in" (choices: List<u8>) {
+  var player = Player.new()
+  _ = player.press(each("", careful))
+  for choice in choices.first_items(30) {
+    _ = player.press(some_keys[choice % some_keys.size])
+    state = player.state
+    expect state.reports.size == state.exercise.number - if state.review is none { 1 } else { 0 }
+    if state.review is some(done) {
+      expect done == review.Review.of(state.sheet, state.exercise.companions)
+    }
+  }
 }
