@@ -12,6 +12,7 @@ pub table Page | title: Str {
   handbook     | "Handbook"
   workshop     | "Workshop"
   transcript   | "Transcript"
+  guide        | "Guide"
 }
 
 // Something that the learner is being asked to confirm.
@@ -45,6 +46,8 @@ pub fn App.accept_reading(edit self) {
   @sheet.move(1)
   if @sheet.selected == 0 { @page = :transcript }
 }
+
+pub fn App.open(edit self, page: Page) { @page = page }
 
 pub fn App.turn_page(edit self, steps: Int) {
   @page = Page.all[(Int(@page) + steps).floor_mod(Page.all.size)]

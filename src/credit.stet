@@ -26,10 +26,12 @@ pub table Verdict    | credit: Int | outran_evidence: Bool {
   misfit             | 0           | true
 }
 
-type Choice = one | few | many
-type Stance = stated | queried | left_open
+// How many readings the evidence supports.
+pub type Choice = one | few | many
 
-table verdict_for(choice: Choice, stance: Stance) -> Verdict {
+pub type Stance = stated | queried | left_open
+
+pub table verdict_for(choice: Choice, stance: Stance) -> Verdict {
   :one  | :stated    => :restored
   :one  | :queried   => :needlessly_queried
   :one  | :left_open => :missed

@@ -48,6 +48,7 @@ fn main() -> u8 {
   }
 
   var app = App.new(exercise.invent(number, options.wear))
+  app.open(:guide)
   ending = run_on_screen(edit app) catch e {
     return io.report(1, "inscription: can't use the terminal: {e}")
   }

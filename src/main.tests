@@ -16,7 +16,7 @@ test "Esc and y quit, and the terminal is put back" {
   Stdin.after(1s, "\x1b")
   Stdin.after(2s, "y")
   expect main() == 0 and Terminal.mode is :normal
-  expect Stdout.out.contains("Gap 1 of")
+  expect Stdout.out.contains("Restore the Worn Inscription")
 }
 
 test "Ctrl-C isn't a success" {
@@ -40,7 +40,7 @@ test "it says so if there's no terminal" {
 test "the review is printed once the screen is gone, however the program ends" {
   run_as_written()
   Env.arguments = ["--stone", "7", "--wear", "heavy"]
-  Stdin.after(1s, "\t\t\t\ry")
+  Stdin.after(1s, "\r\t\t\t\ry")
   Stdin.after(2s, each("\x03", "\x1by"))
   _ = main()
   (_, some(printed)) = Stdout.out.cut_bytes("\x1b[?1049l") else panic("the screen wasn't put back")

@@ -3,6 +3,7 @@ import extra/term_ui as ui
 import extra/tui { Frame, Run, Style }
 import ./app { App, Page, Question }
 import ./credit
+import ./guide
 import ./handbook_page
 import ./letters
 import ./picture
@@ -42,6 +43,7 @@ fn screen(edit state: App) {
     :handbook => lookup_page(edit state)
     :workshop => workshop_page(edit state)
     :transcript => transcript_page(edit state)
+    :guide => guide_page(edit state)
   }
 }
 
@@ -106,6 +108,12 @@ fn transcript_page(edit state: App) {
     key_hints("Enter hand it in for review")
     if ui.is_pressed(:enter) { state.question = :hand_in }
   }
+}
+
+fn guide_page(edit state: App) {
+  prose.show("guide", guide.page())
+  key_hints("Enter go to the stone")
+  if ui.is_pressed(:enter) { state.open(:stone) }
 }
 
 fn key_hints(for_page: Str) {

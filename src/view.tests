@@ -105,9 +105,9 @@ test "handing in has to be confirmed, and brings the review" {
 }
 
 test "a sheet that's handed in can be looked at, and not changed" {
-  looking = screen_after("{careful}\ry\t")
+  looking = screen_after("{careful}\ry\t\t")
   expect looking.contains("Handed in, for 4 of 4. Soundly restored.")
-  expect screen_after("{careful}\ry\tx?\x7f\x7f{delete}") == looking
+  expect screen_after("{careful}\ry\t\tx?\x7f\x7f{delete}") == looking
 }
 
 test "good work leads on to a stone that's more worn, and the reviews are kept" {
@@ -147,4 +147,10 @@ test "whatever is pressed, a stone is reviewed once, as it was handed in" (choic
       expect done == review.Review.of(state.sheet, state.exercise.companions)
     }
   }
+}
+
+test "the guide fits on one screen, and Enter leaves it" {
+  shown = screen_after(back_tab)
+  expect shown.contains("Restore the Worn Inscription") and shown.contains("however sure you are.")
+  expect screen_after("{back_tab}\r") == screen_after("")
 }

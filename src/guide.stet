@@ -1,0 +1,33 @@
+// The page that explains the exercise. It's the first thing that the learner sees.
+import ./credit { Choice, Stance }
+import ./prose { Paragraph, blank, heading, plain }
+
+pub fn page() -> List<Paragraph> {
+  [
+    blank(),
+    heading("Restore the Worn Inscription"),
+    plain("Record an old memorial, and keep what you see apart from what you suppose."),
+    blank(),
+    plain("█ is a stroke that survives. Blank stone is smooth, and was never cut.", 2),
+    plain("░ is worn, and could have held anything. ⣿ is your own reading, in chalk.", 2),
+    plain("• stands between words, so you always know how wide a gap is.", 2),
+    blank(),
+    plain(
+      "Type a whole word for each gap. It fits if it keeps every stroke, cuts no smooth stone and fills the gap. It's supported if it also agrees with the Handbook, and with the habits and years that the Workshop's stones show. If no stone shows a habit either way, both spellings are supported."
+    ),
+    blank(),
+    heading("If the evidence supports   state one   query one with ?   leave it open"),
+    credit_row("one reading", :one),
+    credit_row("2 to {credit.most_worth_naming} readings", :few),
+    credit_row("more than that", :many),
+    blank(),
+    plain(
+      "That's your credit, whichever of them the carver cut. A reading that isn't supported earns nothing. A letter that the marks can't settle always goes in brackets, however sure you are."
+    ),
+  ]
+}
+
+fn credit_row(title: Str, choice: Choice) -> Paragraph {
+  cells = Stance.all.map(stance => "{credit.verdict_for(choice, stance).credit}".pad_end(16))
+  plain(title.pad_end(29) + cells.join("").trim_end(), 2)
+}
