@@ -80,24 +80,37 @@ pub fn Evidence.allows_together(self, part: Part, readings: [(Size, List<Letter>
   )
 }
 
+// What narrows a word's readings, besides the marks.
+pub type Basis = stock | shared_phrase(Text) | arithmetic(first_year: Int, last_year: Int)
+
+pub fn Evidence.basis(self, part: Part, position: Size) -> Basis {
+  if part == :dates and position % 2 == 1 {
+    :arithmetic(@workshop.first_year, @workshop.last_year)
+  } else if @workshop.shared.get(part) is some(shared) {
+    :shared_phrase(shared.join(" "))
+  } else {
+    :stock
+  }
+}
+
 // What stands against a reading that fits the marks but isn't supported.
 pub type Objection =
   | not_in_handbook
   | against_habits
-  | against_companions(Text)
+  | against_companions
   | against_rest_of_line
-  | against_dates(first_year: Int, last_year: Int)
+  | against_dates
 
 pub fn Evidence.objection(self, part: Part, reading: [Letter]) -> Objection {
   word = letters.to_text(reading)
   if part == :dates and word.to_int() is not none {
-    :against_dates(@workshop.first_year, @workshop.last_year)
+    :against_dates
   } else if not is_stock_word(word, part, hand.all) {
     :not_in_handbook
   } else if not is_stock_word(word, part, @workshop.hands) {
     :against_habits
-  } else if @workshop.shared.get(part) is some(shared) {
-    :against_companions(shared.join(" "))
+  } else if @workshop.shared.has(part) {
+    :against_companions
   } else {
     :against_rest_of_line
   }

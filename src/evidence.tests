@@ -51,7 +51,7 @@ test "the rest of a phrase narrows its lost word" {
 test "a phrase that all of the other stones share is expected here" {
   expect readings_of(without([rest, rest + 1, rest + 2]), :closing, 2) == "PEACE"
   expect weigh(cut(mary), companions()).objection(:closing, letters.of_text("HOPE"))
-    == :against_companions("REST IN PEACE")
+    == :against_companions
 }
 
 test "two dates give the third to within a year" {
@@ -74,12 +74,19 @@ test "readings can be supported one by one, and not together" {
   ])
 }
 
+test "the basis names what narrows a word" {
+  found = weigh(cut(mary), companions())
+  expect found.basis(:forename, 0) == :stock and found.basis(:dates, 4) == :stock
+  expect found.basis(:dates, 5) == :arithmetic(1760, 1800)
+  expect found.basis(:closing, 1) == :shared_phrase("REST IN PEACE")
+}
+
 test "an objection names what's against a reading" {
   found = weigh(without([forename, town, age]), companions())
   expect found.objection(:forename, letters.of_text("MAUD")) == :not_in_handbook
   expect found.objection(:forename, letters.of_text("RVTH")) == :against_habits
   expect found.objection(:description, letters.of_text("DEAR")) == :against_rest_of_line
-  expect found.objection(:dates, letters.of_text("12")) == :against_dates(1760, 1800)
+  expect found.objection(:dates, letters.of_text("12")) == :against_dates
 }
 
 test "what the carver cut is always supported, and all that's supported fits" (

@@ -22,11 +22,16 @@ pub fn show(name: Str, page: [Paragraph]) {
   })
 }
 
-// The page with no styles, for printing.
+const printed_width = 78
+
+// The page with no styles, wrapped for printing.
 pub fn to_text(page: [Paragraph]) -> Text {
-  page
-    .map(paragraph => {
-      " ".repeat(paragraph.indent) + paragraph.runs.map(run => run.text).join("").trim_end()
-    })
-    .join("\n")
+  var lines = List<Text>()
+  for paragraph in page {
+    for row in tui.wrap(paragraph.runs, printed_width - paragraph.indent) {
+      lines.push(" ".repeat(paragraph.indent) + row.map(run => run.text).join("").trim_end())
+    }
+  }
+
+  lines.join("\n")
 }

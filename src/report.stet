@@ -1,7 +1,7 @@
 // The transcript and the review, as they're shown and printed.
 import extra/tui { Run }
 import ./credit { Verdict }
-import ./evidence { Objection }
+import ./evidence { Basis, Objection }
 import ./exercise { Exercise }
 import ./letters { Letter }
 import ./prose { Paragraph, blank, heading, plain }
@@ -96,22 +96,30 @@ fn grounds(finding: Finding, original: Str) -> Text {
     some(:sense(objection)) => "{explain(objection, reading)} "
   }
 
-  fault
-    + if finding.supported.size == 1 {
-      "The evidence allows only {listed(finding.supported)}."
-    } else {
-      "The evidence allows {listed(finding.supported)} equally. The carver cut {original}, but you couldn't have known."
-    }
+  readings = if finding.supported.size == 1 {
+    "only {listed(finding.supported)}."
+  } else {
+    "{listed(finding.supported)} equally. The carver cut {original}, but you couldn't have known."
+  }
+
+  "{fault}{introduce(finding.basis)}, the marks allow {readings}"
+}
+
+fn introduce(basis: Basis) -> Text {
+  match basis {
+    :stock => "From the handbook, in this carver's spelling"
+    :shared_phrase(phrase) => "As the workshop's stones all have {phrase}"
+    :arithmetic(first, last) => "As the dates must add up to a death from {first} to {last}"
+  }
 }
 
 fn explain(objection: Objection, reading: Str) -> Text {
   match objection {
     :not_in_handbook => "The handbook doesn't have {reading} for this place."
     :against_habits => "This carver wouldn't have spelled it {reading}."
-    :against_companions(phrase) => "The workshop's stones all have {phrase}."
+    :against_companions => "{reading} goes against the other stones."
     :against_rest_of_line => "No stock phrase with {reading} there fits the whole line."
-    :against_dates(first, last) =>
-      "With {reading}, the dates can't add up to a death from {first} to {last}."
+    :against_dates => "{reading} doesn't agree with the other dates."
   }
 }
 

@@ -19,13 +19,17 @@ test "a review has the transcript, and then the guesses that outran the evidence
 
     Guesses that outran the evidence
       2/4  [YORK], line 3. This needed a query.
-           The evidence allows BATH and YORK equally. The carver cut YORK, but you couldn't have known.
+           From the handbook, in this carver's spelling, the marks allow BATH and
+           YORK equally. The carver cut YORK, but you couldn't have known.
       0/4  [39](?), line 5. It fits, but isn't supported.
-           With 39, the dates can't add up to a death from 1760 to 1800. The evidence allows 58 and 59 equally. The carver cut 59, but you couldn't have known.
+           39 doesn't agree with the other dates. As the dates must add up to a
+           death from 1760 to 1800, the marks allow 58 and 59 equally. The carver
+           cut 59, but you couldn't have known.
 
     Answers that kept within it
       4/4  M[AR]Y, line 2. Soundly restored.
-           The evidence allows only MARY.
+           From the handbook, in this carver's spelling, the marks allow only
+           MARY.
     """
 }
 
@@ -43,6 +47,9 @@ test "a long list of readings is cut short, and readings that clash are named" {
   var made = mary_exercise()
   erase(edit made.worn, 9)
   text = reported(["", "", "1740?", "59?"], made)
-  expect text.contains("allows 10, 11, 12, 13, 14, 15, 16, 17 and 82 others equally")
+  expect text.words()
+    .list()
+    .join(" ")
+    .contains("allow 10, 11, 12, 13, 14, 15, 16, 17 and 82 others equally")
   expect text.contains("Each of 1740 and 59 is possible, but they can't all be right together.")
 }

@@ -1,6 +1,6 @@
 // Sets a finished sheet against the evidence.
 import ./credit { Verdict }
-import ./evidence { Evidence, Objection }
+import ./evidence { Basis, Evidence, Objection }
 import ./handbook { Part }
 import ./letters { Letter }
 import ./marks { Misfit }
@@ -16,6 +16,7 @@ pub data Finding {
   // The word as it's written in the transcript.
   written: Text,
   supported: List<List<Letter>>,
+  basis: Basis,
   verdict: Verdict,
   fault: Fault?,
 }
@@ -46,7 +47,8 @@ fn position_of(gap: Gap, worn: Stone) -> Size {
 }
 
 fn examine(gap: Gap, notes: Sheet, found: Evidence) -> Finding {
-  supported = found.readings(gap.word.part, position_of(gap, notes.worn))
+  position = position_of(gap, notes.worn)
+  supported = found.readings(gap.word.part, position)
   verdict = credit.judge(gap.answer, notes.traces(gap), supported)
   fault: Fault? = if notes.misfit(gap) is some(misfit) {
     :marks(misfit)
@@ -60,6 +62,7 @@ fn examine(gap: Gap, notes: Sheet, found: Evidence) -> Finding {
     gap,
     written: transcript.of_word(gap.answer, notes.traces(gap)),
     supported,
+    basis: found.basis(gap.word.part, position),
     verdict,
     fault,
   }

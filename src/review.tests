@@ -32,7 +32,7 @@ test "stones that look the same get the same review, whatever was carved" {
 
 test "a reading that earns nothing is told why" {
   expect reviewed(["mar", "bury", "39"]).findings.map(finding => finding.fault)
-    == [:marks(:too_short(4)), :sense(:not_in_handbook), :sense(:against_dates(1760, 1800))]
+    == [:marks(:too_short(4)), :sense(:not_in_handbook), :sense(:against_dates)]
 }
 
 test "readings that can't all be right are pointed out" {
