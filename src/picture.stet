@@ -12,7 +12,7 @@ pub const height = stone.line_count * band_count + 2
 
 const slate: tui.Color = :numbered(238)
 const rubble: tui.Color = :numbered(235)
-const edge_style = Style { color: :numbered(244) }
+const edge_style = Style { color: :numbered(244), background: slate }
 const cut_style = Style { color: :numbered(230), background: slate }
 const worn_style = Style { color: :numbered(101), background: rubble }
 const chalk_style = Style { color: :numbered(117), background: rubble, bold: true }
