@@ -24,7 +24,7 @@ const greatest_random_stone = 9999
 const time_to_stop = 5s
 
 // The mouse is left to the terminal, so that a transcript can be selected and copied.
-const screen_options = ui.Options { uses_mouse: false, uses_alt: false }
+const screen_options = ui.Options { uses_mouse: false }
 
 // Takes over the terminal, runs the view until it ends, and then puts the terminal back.
 fn run_on_screen(edit app: App) -> ui.Ending {

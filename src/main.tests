@@ -19,6 +19,13 @@ test "Esc and y quit, and the terminal is put back" {
   expect Stdout.out.contains("Restore the Worn Inscription")
 }
 
+test "Alt-y isn't taken for Esc and y" {
+  run_as_written()
+  Stdin.after(1s, "\x1by")
+  Stdin.after(2s, "\x03")
+  expect main() == 130
+}
+
 test "Ctrl-C isn't a success" {
   run_as_written()
   Stdin.after(1s, "\x03")
@@ -41,7 +48,8 @@ test "the review is printed once the screen is gone, however the program ends" {
   run_as_written()
   Env.arguments = ["--stone", "7", "--wear", "heavy"]
   Stdin.after(1s, "\r\t\t\t\ry")
-  Stdin.after(2s, each("\x03", "\x1by"))
+  Stdin.after(2s, each("\x03", "\x1b"))
+  Stdin.after(3s, "y")
   _ = main()
   (_, some(printed)) = Stdout.out.cut_bytes("\x1b[?1049l") else panic("the screen wasn't put back")
   expect printed.contains("Stone 7, heavy wear: ") and printed.contains("[---]")
