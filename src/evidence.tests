@@ -1,3 +1,4 @@
+import random
 import ./epitaph { Epitaph }
 import ./exercise
 import ./samples { companions, cut, erase, mary }
@@ -103,5 +104,60 @@ test "what the carver cut is always supported, and all that's supported fits" (
       expect readings.all(reading => marks.misfit(reading, made.worn.traces(word)) is none)
       index += 1
     }
+  }
+}
+
+// Mary's stone, with up to 40 random stretches of wear.
+fn randomly_worn(seed: u16) -> Stone {
+  var rng = random.new(seed), face = cut(mary)
+  for _ in 0..rng.below(40) {
+    line = rng.below(6)
+    left = rng.between(10, 60)
+    lowest_band = rng.below(3)
+    for column in left..left + rng.below(14) {
+      for band in 0..=lowest_band { face.wear(column, 3 * line + band) }
+    }
+  }
+
+  face
+}
+
+fn fits_at(face: Stone, index: Size, word: Str) -> Bool {
+  marks.misfit(letters.of_text(word), face.traces(face.words[index])) is none
+}
+
+fn as_text(readings: [Text]) -> Text { Set.of(readings).keys().sorted().join(" ") }
+
+test "the supported figures are just those that the handbook's rules allow" (seed: u16) {
+  face = randomly_worn(seed)
+  births = List.filled_by(400, i => 1500 + i).filter(year => fits_at(face, born, "{year}"))
+  deaths = List.filled_by(400, i => 1500 + i).filter(year => fits_at(face, died, "{year}"))
+  ages = List.filled_by(130, i => i).filter(years => fits_at(face, age, "{years}"))
+
+  var allowed = List<[Text; 3]>()
+  for death in deaths {
+    if [1770, 1780, 1790].any(other => (death - other).abs() > 30) { continue }
+    for birth in births {
+      for years in [death - birth, death - birth - 1] {
+        if ages.has(years) { allowed.push(["{birth}", "{death}", "{years}"]) }
+      }
+    }
+  }
+
+  for figure in 0..3 {
+    expect readings_of(face, :dates, 2 * figure + 1) == as_text(allowed.map(life => life[figure]))
+  }
+}
+
+test "the supported words are just those of the stock phrases that fit" (seed: u16) {
+  face = randomly_worn(seed)
+  allowed = handbook.stock(:description)
+    .map(phrase => phrase.words().map(word => Text(word)))
+    .filter(words => {
+      words.size == 3 and [0, 1, 2].all(at => fits_at(face, town - 2 + at, words[at]))
+    })
+
+  for at in 0..3 {
+    expect readings_of(face, :description, at) == as_text(allowed.map(words => words[at]))
   }
 }
