@@ -1,5 +1,4 @@
 // What survives of a word, and what that alone can tell a reader.
-import arrays
 import ./letters { Column, Cut, Letter, band_count, carved }
 
 // One cell of the stone's face. A sound cell shows what was cut there, which may be nothing. A worn
@@ -74,4 +73,4 @@ pub fn matches(columns: [Column], traces: [Trace]) -> Bool {
 }
 
 // The traces of a column that hasn't worn at all.
-pub fn fresh(column: Column) -> Trace { arrays.map(column, cut => Spot.sound(cut)) }
+pub fn fresh(column: Column) -> Trace { [:sound(column[0]), :sound(column[1]), :sound(column[2])] }
