@@ -19,3 +19,23 @@
 5. A guess that the evidence doesn't support never earns as much as leaving the gap open.
 6. Every stone is fair: what the carver cut fits and is supported, the other stones can be read in
    full, and I can earn full credit from what's on the screen.
+
+## Other rules
+- A word is a gap if the marks leave any letter of it unsettled, however obvious the word is.
+- Any string of letters and digits is a rival when settling a letter. So an E that has lost its foot
+  is bracketed, since it could be an F. So is a letter with no stroke left, even if only it has room.
+- A letter's width, and so a gap's, includes the blank column after it.
+- An age is the year of death less the year of birth, or one less.
+- A workshop's years of death are at most 30 apart. An opening, surname, description or closing that
+  all three other stones share is on the worn one too.
+- A carver keeps each habit always or never. The worn stone is evidence of habits too, and a habit
+  that no stone shows either way leaves both spellings supported.
+- Each gap is judged by the stone, and not by the learner's other readings. Supported readings in
+  one phrase, or among the dates, that can't all be right keep their credit, and the review says so.
+- While typing, the learner is told only whether a reading fits. Enter won't go on from one that
+  doesn't, but the arrows will. If it's handed in, it earns nothing and is transcribed as `[---]`.
+- A reading stops taking letters once it's wider than the stone.
+- A sheet can't be changed once it's handed in. The review then says what the carver cut.
+- The next stone has the next number. Three quarters of the credit or more makes it one grade more
+  worn. A number and a wear always give the same stones.
+- Only sheets that were handed in are printed, after Ctrl-C too. Nothing is kept between runs.
