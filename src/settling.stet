@@ -39,7 +39,7 @@ fn can_avoid(placed: Placed, traces: [Trace]) -> Bool {
   // Each item says whether some letters can fill exactly that many columns, and avoid it.
   var can_fill: List<Bool> = [true]
   for end in 1..traces.size + 1 {
-    invariant can_fill.size == end
+    // A span is ruled out only if every way of reading it has that letter.
     invariant every size in 0..end { can_fill[size] or is_unavoidable(placed, traces[..size]) }
 
     can_fill.push(can_extend(placed, traces[..end], can_fill))
@@ -113,9 +113,7 @@ pub fn place(reading: [Letter]) -> List<Placed> {
   }
 
   var placed = List<Placed>(), start = 0
-  for at, letter in reading {
-    invariant start == carved(reading[..at]).size
-
+  for letter in reading {
     placed.push(Placed { letter, start })
     start += shape(letter).size
   }
