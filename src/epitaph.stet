@@ -1,6 +1,6 @@
 // The wording of one memorial, before a carver has spelled it.
 import ./hand { Hand }
-import ./handbook { Life, Part }
+import ./handbook { Life, Part, stock }
 import ./stone { Wording }
 
 pub data Epitaph {
@@ -10,6 +10,14 @@ pub data Epitaph {
   description: Text,
   life: Life,
   closing: Text,
+}
+
+pub spec fn Epitaph.is_from_stock(self) -> Bool {
+  stock(:opening).has(@opening)
+    and stock(:forename).has(@forename)
+    and stock(:surname).has(@surname)
+    and stock(:description).has(@description)
+    and stock(:closing).has(@closing)
 }
 
 fn Epitaph.phrase(self, part: Part) -> Text {

@@ -13,7 +13,7 @@ pub type Account = List<List<Letter>>
 pub data Evidence { workshop: Workshop, accounts: Map<Part, List<Account>> }
 
 // No gap for an age is wide enough for three digits.
-const greatest_age = 99
+pub const greatest_age = 99
 
 pub fn weigh(worn: Stone, companions: [Stone]) -> Evidence {
   var known = workshop.study(companions)

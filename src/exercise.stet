@@ -65,8 +65,28 @@ fn has_close_call(worn: Stone, companions: [Stone]) -> Bool {
   false
 }
 
-// The companions' epitaphs, and then the worn stone's.
+// If the companions all have one phrase, so has the worn stone.
+spec fn sharing_holds(phrases: [Text]) -> Bool {
+  phrases.size == 4 and if phrases[0] == phrases[1] == phrases[2] { phrases[3] == phrases[0] }
+}
+
+// The companions' epitaphs, and then the worn stone's. The review takes the handbook at its word,
+// so a stone is fair only if these keep all of its promises.
 fn invent_epitaphs(edit rng: Rng) -> List<Epitaph> {
+  claim result.size == companion_count + 1
+  claim every text in result { text.is_from_stock() and text.life.adds_up() }
+  claim every a in result {
+    every b in result { a.life.died - b.life.died <= working_years }
+  }
+
+  // The review tries no greater age than this.
+  claim every text in result { 0 <= text.life.age <= evidence.greatest_age }
+
+  claim sharing_holds(result.map(text => text.opening))
+  claim sharing_holds(result.map(text => text.surname))
+  claim sharing_holds(result.map(text => text.description))
+  claim sharing_holds(result.map(text => text.closing))
+
   first_year = rng.between(earliest_workshop, latest_workshop)
   openings = choose_phrases(:opening, edit rng)
   forenames = rng.sample(handbook.stock(:forename), companion_count + 1)
@@ -86,6 +106,8 @@ fn invent_epitaphs(edit rng: Rng) -> List<Epitaph> {
 // A phrase for each stone. The handbook promises that one which all of the companions share is on
 // the worn stone too, so that has to hold even if they share it by chance.
 fn choose_phrases(part: Part, edit rng: Rng) -> List<Text> {
+  claim sharing_holds(result) and every phrase in result { handbook.stock(part).has(phrase) }
+
   stock = handbook.stock(part)
   chosen = List.filled_by(companion_count + 1, _ => stock[rng.below(stock.size)])
   is_shared = chosen[..companion_count].all(phrase => phrase == chosen[0]) or rng.chance(0.35)
@@ -93,6 +115,9 @@ fn choose_phrases(part: Part, edit rng: Rng) -> List<Text> {
 }
 
 fn invent_life(first_year: Int, edit rng: Rng) -> Life {
+  claim first_year <= result.died <= first_year + working_years
+  claim youngest <= result.age <= oldest and result.adds_up()
+
   died = first_year + rng.between(0, working_years)
   handbook.possible_lives(died, rng.between(youngest, oldest))[rng.below(2)]
 }

@@ -61,7 +61,13 @@ const closings: List<Text> = [
 pub data Life { born: Int, died: Int, age: Int }
 
 // Someone who died before that year's birthday is a year younger than the years suggest.
+pub spec fn Life.adds_up(self) -> Bool { @age == @died - @born or @age == @died - @born - 1 }
+
 pub fn possible_lives(died: Int, age: Int) -> [Life; 2] {
+  claim every life: Life {
+    result.has(life) == (life.died == died and life.age == age and life.adds_up())
+  }
+
   [Life { born: died - age, died, age }, Life { born: died - age - 1, died, age }]
 }
 
