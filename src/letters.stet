@@ -95,6 +95,8 @@ pub fn shape(letter: Letter) -> [Column] {
 }
 
 pub spec fn carved(word: [Letter]) -> [Column] {
+  claim result.size >= word.size
+
   last = word.last() else return []
   carved(word[..word.size - 1]) + shape(last)
 }

@@ -1,6 +1,8 @@
 // Which letters the marks settle by themselves, with no help from the sense of the words. Any
 // string of letters and digits that fits counts as a rival, even if it's nonsense.
-import ./letters { Letter, alphabet, carved, shape }
+part proofs/settling
+
+import ./letters { Letter, alphabet, band_count, carved, shape }
 import ./marks { Trace, could_become }
 
 // A letter, and the column of its word at which it begins.
@@ -19,28 +21,44 @@ pub spec fn is_unavoidable(placed: Placed, traces: [Trace]) -> Bool {
   }
 }
 
+// Something that was cut survives in the columns that this letter would take up.
+pub spec fn shows_stroke(placed: Placed, traces: [Trace]) -> Bool {
+  end = placed.start + shape(placed.letter).size
+  end <= traces.size and any x in placed.start..end {
+    any band in 0..band_count { traces[x][band] is :sound(:upper | :lower | :full) }
+  }
+}
+
 // A letter is settled if some stroke of it survives, and no reading can do without it. So an I
 // that's known only from the width of its gap is still a restoration.
+pub spec fn marks_settle(placed: Placed, traces: [Trace]) -> Bool {
+  shows_stroke(placed, traces) and is_unavoidable(placed, traces)
+}
+
 pub fn is_settled(placed: Placed, traces: [Trace]) -> Bool {
-  claim if result { is_unavoidable(placed, traces) }
+  claim result == marks_settle(placed, traces)
 
   has_stroke(placed, traces) and not can_avoid(placed, traces)
 }
 
 fn has_stroke(placed: Placed, traces: [Trace]) -> Bool {
+  claim result == shows_stroke(placed, traces)
+
   under = traces.slice(placed.start, placed.start + shape(placed.letter).size) else return false
   under.any(trace => trace.any(spot => spot is :sound(cut) and cut != :uncut))
 }
 
 // Whether some reading fits without that letter in that place.
 fn can_avoid(placed: Placed, traces: [Trace]) -> Bool {
-  claim result or is_unavoidable(placed, traces)
+  claim result != is_unavoidable(placed, traces)
+
+  proof has_what_is_unavoidable([], placed, traces[..0])
 
   // Each item says whether some letters can fill exactly that many columns, and avoid it.
   var can_fill: List<Bool> = [true]
   for end in 1..traces.size + 1 {
-    // A span is ruled out only if every way of reading it has that letter.
-    invariant every size in 0..end { can_fill[size] or is_unavoidable(placed, traces[..size]) }
+    // A span is ruled out just when every way of reading it has that letter.
+    invariant every size in 0..end { can_fill[size] != is_unavoidable(placed, traces[..size]) }
 
     can_fill.push(can_extend(placed, traces[..end], can_fill))
   }
@@ -52,10 +70,10 @@ fn can_avoid(placed: Placed, traces: [Trace]) -> Bool {
 fn can_extend(avoided: Placed, traces: [Trace], can_fill: [Bool]) -> Bool {
   require can_fill.size == traces.size > 0
   proved require every size in 0..traces.size {
-    can_fill[size] or is_unavoidable(avoided, traces[..size])
+    can_fill[size] != is_unavoidable(avoided, traces[..size])
   }
 
-  claim result or is_unavoidable(avoided, traces)
+  claim result != is_unavoidable(avoided, traces)
 
   for code in u8('0')..'Z' + 1 {
     invariant every reading: [Letter] {
@@ -67,7 +85,10 @@ fn can_extend(avoided: Placed, traces: [Trace], can_fill: [Bool]) -> Bool {
     }
 
     letter = Letter.of(code) else continue
-    if can_end_with(letter, avoided, traces, can_fill) { return true }
+    if can_end_with(letter, avoided, traces, can_fill) {
+      proof still_avoided(letter, avoided, traces, traces.size - shape(letter).size)
+      return true
+    }
   }
 
   false
