@@ -110,7 +110,11 @@ pub fn carve(word: [Letter]) -> List<Column> {
   columns
 }
 
-pub fn width(word: [Letter]) -> Int { word.sum(letter => shape(letter).size) }
+pub fn width(word: [Letter]) -> Int {
+  claim result == carved(word).size
+
+  word.sum(letter => shape(letter).size)
+}
 
 // The letter that a key stands for, in either case.
 pub fn of_key(key: Char) -> Letter? { Letter.of((try u8.of(Int(key))).upper_ascii()) }

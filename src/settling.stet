@@ -14,6 +14,16 @@ pub spec fn has_placed(reading: [Letter], placed: Placed) -> Bool {
   (last == placed.letter and carved(earlier).size == placed.start) or has_placed(earlier, placed)
 }
 
+// The letters of a reading, each with its place. The limit is the greatest Size.
+pub spec fn laid_out(reading: [Letter]) -> [Placed] {
+  require carved(reading).size <= 1 << 56
+  claim result.map(placed => placed.letter) == reading
+
+  letter = reading.last() else return []
+  earlier = reading[..reading.size - 1]
+  laid_out(earlier) + [Placed { letter, start: carved(earlier).size }]
+}
+
 // Every reading that fits has this letter in this place.
 pub spec fn is_unavoidable(placed: Placed, traces: [Trace]) -> Bool {
   every reading: [Letter] {
@@ -33,6 +43,10 @@ pub spec fn shows_stroke(placed: Placed, traces: [Trace]) -> Bool {
 // that's known only from the width of its gap is still a restoration.
 pub spec fn marks_settle(placed: Placed, traces: [Trace]) -> Bool {
   shows_stroke(placed, traces) and is_unavoidable(placed, traces)
+}
+
+pub spec fn settled_in(word: [Placed], traces: [Trace]) -> [Placed] {
+  word.filter(placed => marks_settle(placed, traces))
 }
 
 pub fn is_settled(placed: Placed, traces: [Trace]) -> Bool {
@@ -108,13 +122,38 @@ fn can_end_with(letter: Letter, avoided: Placed, traces: [Trace], can_fill: [Boo
 pub fn settled_letters(traces: [Trace]) -> List<Placed> {
   claim every placed in result { is_unavoidable(placed, traces) }
 
+  // Whatever was cut here, these are its settled letters, and none is missed.
+  claim every cut: [Letter] {
+    if could_become(carved(cut), traces) { result == settled_in(laid_out(cut), traces) }
+  }
+
   var settled = List<Placed>()
   for start in 0..traces.size {
-    for letter in alphabet {
+    invariant is_in_order(settled)
+    invariant every placed: Placed {
+      settled.has(placed) == (placed.start < start and is_found(placed, traces))
+    }
+
+    for at, letter in alphabet {
+      invariant is_in_order(settled)
+      invariant every placed: Placed {
+        settled.has(placed)
+          == (is_found(placed, traces)
+            and (placed.start < start
+              or (placed.start == start and alphabet[..at].has(placed.letter))))
+      }
+
+      prove not alphabet[..at].has(letter)
       under = traces.slice(start, start + shape(letter).size) else continue
       placed = Placed { letter, start }
       if marks.matches(shape(letter), under) and is_settled(placed, traces) { settled.push(placed) }
     }
+  }
+
+  prove every cut: [Letter] {
+    if could_become(carved(cut), traces) { settled == settled_in(laid_out(cut), traces) }
+  } by {
+    none_is_missed(settled, cut, traces)
   }
 
   settled
@@ -122,19 +161,46 @@ pub fn settled_letters(traces: [Trace]) -> List<Placed> {
 
 // The whole word, if the marks settle all of it.
 pub fn legible_word(traces: [Trace]) -> List<Letter>? {
+  // A word is a gap just when a letter of it isn't settled, and it's never read as another word.
+  claim every cut: [Letter] {
+    if could_become(carved(cut), traces) {
+      if every placed in laid_out(cut) { marks_settle(placed, traces) } {
+        result is some(word) and word == cut
+      } else {
+        result is none
+      }
+    }
+  }
+
   word = settled_letters(traces).map(placed => placed.letter)
+  prove every cut: [Letter] {
+    if could_become(carved(cut), traces) {
+      if every placed in laid_out(cut) { marks_settle(placed, traces) } {
+        word == cut
+      } else {
+        carved(word).size < traces.size
+      }
+    }
+  } by {
+    only_all_fill_it(cut, traces)
+  }
+
   if letters.width(word) == traces.size { word } else { none }
 }
 
 // The letters of a reading, each with its place.
 pub fn place(reading: [Letter]) -> List<Placed> {
+  claim if carved(reading).size <= 1 << 56 { result == laid_out(reading) }
   claim result.size == reading.size
   claim every i in 0..reading.size {
     result[i].letter == reading[i] and result[i].start == carved(reading[..i]).size
   }
 
   var placed = List<Placed>(), start = 0
-  for letter in reading {
+  for at, letter in reading {
+    invariant start == carved(reading[..at]).size
+    invariant if start <= 1 << 56 { placed == laid_out(reading[..at]) }
+
     placed.push(Placed { letter, start })
     start += shape(letter).size
   }
