@@ -1,82 +1,92 @@
 // Writes a word down as a recorder would, as in M[AR]Y, or M[---]Y if it isn't restored. The marks
 // decide where the brackets go, and the reader has no say in that.
+part proofs/transcript
+
 import ./letters { Letter, carved, shape }
 import ./marks { Trace, could_become }
-import ./settling { Placed, is_unavoidable }
+import ./settling { Placed, laid_out, marks_settle, settled_in }
 
-// A letter that's `seen` is written without brackets.
-type Piece = seen(Placed) | restored(Letter) | lost
+// The word in full, with brackets around each run of letters that the marks don't settle.
+pub spec fn as_restored(word: [Placed], traces: [Trace]) -> [u8] {
+  last = word.last() else return []
+  before = as_restored(word[..word.size - 1], traces)
+  if marks_settle(last, traces) { return before + [last.letter] }
+  opened = if before.last() == ']' { before[..before.size - 1] } else { before + ['['] }
+  opened + [last.letter, ']']
+}
 
-fn restored_pieces(reading: [Letter], traces: [Trace]) -> List<Piece> {
-  claim result.size == reading.size
-  claim every i in 0..reading.size {
-    match result[i] {
-      :seen(placed) => placed.letter == reading[i]
-        and placed.start == carved(reading[..i]).size
-        and is_unavoidable(placed, traces)
-      :restored(letter) => letter == reading[i]
-      :lost => false
+// The word's settled letters, with [---] in place of each run of the others.
+pub spec fn as_left_open(word: [Placed], traces: [Trace]) -> [u8] {
+  last = word.last() else return []
+  before = as_left_open(word[..word.size - 1], traces)
+  if marks_settle(last, traces) { return before + [last.letter] }
+  if before.last() == ']' { before } else { before + "[---]" }
+}
+
+fn restored(reading: [Letter], traces: [Trace]) -> Text {
+  proved require could_become(carved(reading), traces)
+  claim result.bytes == as_restored(laid_out(reading), traces)
+
+  word = settling.place(reading)
+  var text = ""
+  for at, placed in word {
+    invariant text.bytes == as_restored(word[..at], traces)
+
+    if settling.is_settled(placed, traces) {
+      text.push(placed.letter)
+    } else {
+      // Neighbours share their brackets.
+      if text.ends_with("]") { text.truncate(text.size - 1) } else { text.push('[') }
+      text.push(placed.letter)
+      text.push(']')
     }
   }
 
-  var pieces = List<Piece>()
-  for placed in settling.place(reading) {
-    is_seen = settling.is_settled(placed, traces)
-    pieces.push(if is_seen { :seen(placed) } else { :restored(placed.letter) })
-  }
-
-  pieces
+  text
 }
 
-fn unrestored_pieces(traces: [Trace]) -> List<Piece> {
-  claim every piece in result {
-    piece is :lost or (piece is :seen(placed) and is_unavoidable(placed, traces))
+fn left_open(traces: [Trace]) -> Text {
+  claim every cut: [Letter] {
+    if could_become(carved(cut), traces) { result.bytes == as_left_open(laid_out(cut), traces) }
   }
 
-  var pieces = List<Piece>(), end = 0
-  for placed in settling.settled_letters(traces) {
-    if placed.start > end { pieces.push(:lost) }
-    pieces.push(:seen(placed))
+  settled = settling.settled_letters(traces)
+  var text = "", end = 0
+  for at, placed in settled {
+    invariant text.bytes == with_holes(settled[..at]) and end == end_of(settled[..at])
+
+    if placed.start > end { text.add("[---]") }
+    text.push(placed.letter)
     end = placed.start + shape(placed.letter).size
   }
 
-  if end < traces.size { pieces.push(:lost) }
-  pieces
-}
-
-fn pieces_of(reading: [Letter], traces: [Trace]) -> List<Piece> {
-  // A letter is left out of brackets only if every reading that fits has it in that place.
-  claim every piece in result {
-    if piece is :seen(placed) { is_unavoidable(placed, traces) }
+  if end < traces.size { text.add("[---]") }
+  prove every cut: [Letter] {
+    if could_become(carved(cut), traces) { text.bytes == as_left_open(laid_out(cut), traces) }
+  } by {
+    holes_are_the_unsettled_runs(cut, traces)
   }
 
-  // Nothing is restored from a reading that doesn't fit.
-  claim could_become(carved(reading), traces) or every piece in result { piece is not :restored(_) }
-
-  if marks.fits(reading, traces) {
-    restored_pieces(reading, traces)
-  } else {
-    unrestored_pieces(traces)
-  }
-}
-
-fn write(pieces: [Piece]) -> Text {
-  var text = ""
-  for piece in pieces {
-    text.add(match piece {
-      :seen(placed) => "{Char(placed.letter)}"
-      :restored(letter) => "[{Char(letter)}]"
-      :lost => "[---]"
-    })
-  }
-
-  text.replace("][", "")
+  text
 }
 
 // What the learner has typed for one word. With no letters, the gap is left open.
 pub data Answer { reading: List<Letter> = [], is_doubtful: Bool = false }
 
 pub fn of_word(answer: Answer, traces: [Trace]) -> Text {
-  text = write(pieces_of(answer.reading, traces))
-  if answer.is_doubtful and marks.fits(answer.reading, traces) { text + "(?)" } else { text }
+  // A reading that fits is written in full, and a query doesn't move its brackets.
+  claim if could_become(carved(answer.reading), traces) {
+    result.bytes
+      == as_restored(laid_out(answer.reading), traces) + if answer.is_doubtful { "(?)" } else { "" }
+  }
+
+  // Otherwise nothing of the answer is written. Whatever was cut, all that's settled of it is kept,
+  // and every loss is shown.
+  claim could_become(carved(answer.reading), traces) or every cut: [Letter] {
+    if could_become(carved(cut), traces) { result.bytes == as_left_open(laid_out(cut), traces) }
+  }
+
+  if not marks.fits(answer.reading, traces) { return left_open(traces) }
+  text = restored(answer.reading, traces)
+  if answer.is_doubtful { text + "(?)" } else { text }
 }
