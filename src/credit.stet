@@ -43,12 +43,34 @@ pub table verdict_for(choice: Choice, stance: Stance) -> Verdict {
   :many | :left_open => :rightly_left
 }
 
+// The README's table of credit. All that it asks of a reading is whether it's supported.
+pub spec fn due(answer: Answer, supported: [List<Letter>]) -> Int {
+  (stated, queried, left_open) = if supported.size <= 1 {
+    (4, 3, 1)
+  } else if supported.size <= 3 {
+    (2, 4, 3)
+  } else {
+    (1, 2, 4)
+  }
+
+  if answer.reading.is_empty() { return left_open }
+  if not supported.has(answer.reading) { return 0 }
+  if answer.is_doubtful { queried } else { stated }
+}
+
 // `supported` lists each reading that the evidence supports, once.
 pub fn judge(answer: Answer, traces: [Trace], supported: [List<Letter>]) -> Verdict {
   // A reading earns something just when it fits and is supported, and an open gap always does.
   claim (result.credit > 0)
     == (answer.reading.is_empty()
       or (could_become(carved(answer.reading), traces) and supported.has(answer.reading)))
+
+  claim result.credit
+    == if answer.reading.is_empty() or could_become(carved(answer.reading), traces) {
+      due(answer, supported)
+    } else {
+      0
+    }
 
   // Nobody is told that it was sound to state one reading while another was as good.
   claim if supported.size > 1 and not answer.reading.is_empty() and not answer.is_doubtful {
@@ -79,4 +101,18 @@ pub proof fn equal_support_earns_equal_credit(
   require not b.reading.is_empty() and could_become(carved(b.reading), traces)
   require supported.has(a.reading) == supported.has(b.reading) and a.is_doubtful == b.is_doubtful
   claim judge(a, traces, supported).credit == judge(b, traces, supported).credit
+}
+
+// Guessing doesn't pay.
+pub proof fn a_guess_earns_less_than_an_open_gap(
+  guess: Answer,
+  traces: [Trace],
+  supported: [List<Letter>],
+) {
+  claim if judge(guess, traces, supported) returns verdict
+      and judge(Answer {}, traces, supported) returns open {
+    if verdict.outran_evidence or not (guess.reading.is_empty() or supported.has(guess.reading)) {
+      verdict.credit < open.credit
+    }
+  }
 }

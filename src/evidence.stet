@@ -1,8 +1,8 @@
 // Works out which readings the evidence supports. It's given only what the learner can see.
 import ./hand { Hand }
 import ./handbook { Part, age_position, death_year_position }
-import ./letters { Letter }
-import ./marks
+import ./letters { Letter, carved }
+import ./marks { could_become }
 import ./stone { Stone }
 import ./workshop { Workshop }
 
@@ -15,7 +15,21 @@ pub data Evidence { workshop: Workshop, accounts: Map<Part, List<Account>> }
 // No gap for an age is wide enough for three digits.
 pub const greatest_age = 99
 
+// Each word of the account fits its own space.
+pub spec fn fits_spaces(account: [[Letter]], spaces: [stone.Word], worn: Stone) -> Bool {
+  account.size == spaces.size
+    and every at, space in spaces { could_become(carved(account[at]), worn.traces(space)) }
+}
+
+pub spec fn Evidence.fits(self, worn: Stone) -> Bool {
+  every part, accounts in @accounts {
+    every account in accounts { fits_spaces(account, worn.words_of(part), worn) }
+  }
+}
+
 pub fn weigh(worn: Stone, companions: [Stone]) -> Evidence {
+  claim result.fits(worn)
+
   var known = workshop.study(companions)
 
   // The worn stone shows habits too: a hand is ruled out if it can't account for some part of it.
@@ -23,16 +37,21 @@ pub fn weigh(worn: Stone, companions: [Stone]) -> Evidence {
     Part.all.all(part => not accounts_in_hand(carver, part, worn, known).is_empty())
   })
 
-  accounts = Map.of(Part.all, part => {
-    (part, distinct(known.hands.flat_map(carver => accounts_in_hand(carver, part, worn, known))))
-  })
-
+  accounts = Map.of(Part.all, part => (part, accounts_of(part, worn, known)))
   Evidence { workshop: known, accounts }
+}
+
+fn accounts_of(part: Part, worn: Stone, known: Workshop) -> List<Account> {
+  claim every account in result { fits_spaces(account, worn.words_of(part), worn) }
+
+  distinct(known.hands.flat_map(carver => accounts_in_hand(carver, part, worn, known)))
 }
 
 fn distinct<T: Key + Copy>(items: [T]) -> List<T> { Set.of(items).keys() }
 
 fn accounts_in_hand(carver: Hand, part: Part, worn: Stone, known: Workshop) -> List<Account> {
+  claim every account in result { fits_spaces(account, worn.words_of(part), worn) }
+
   phrases = if part == :dates { likely_dates(worn, known) } else { copy handbook.stock(part) }
   spaces = worn.words_of(part)
   phrases
@@ -43,6 +62,8 @@ fn accounts_in_hand(carver: Hand, part: Part, worn: Stone, known: Workshop) -> L
 }
 
 fn fits_all(account: Account, spaces: [stone.Word], worn: Stone) -> Bool {
+  claim result == fits_spaces(account, spaces, worn)
+
   if account.size != spaces.size { return false }
   for at, space in spaces {
     if not marks.fits(account[at], worn.traces(space)) { return false }
@@ -70,6 +91,13 @@ fn numbers_that_fit(least: Int, greatest: Int, traces: [marks.Trace]) -> List<In
 
 // The supported readings of the word at this position in a part, in alphabetical order.
 pub fn Evidence.readings(self, part: Part, position: Size) -> List<List<Letter>> {
+  // The credit depends on how many there are, so none may be missed or counted twice.
+  claim every reading: List<Letter> {
+    result.has(reading) == any account in @accounts[part] { account[position] == reading }
+  }
+
+  claim result.all_distinct(reading => reading)
+
   distinct(@accounts[part].map(account => account[position])).sorted()
 }
 

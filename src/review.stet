@@ -2,8 +2,8 @@
 import ./credit { Verdict }
 import ./evidence { Basis, Evidence, Objection }
 import ./handbook { Part }
-import ./letters { Letter }
-import ./marks { Misfit }
+import ./letters { Letter, carved }
+import ./marks { Misfit, could_become }
 import ./sheet { Gap, Sheet }
 import ./stone { Stone }
 import ./transcript
@@ -29,6 +29,27 @@ pub data Review {
 }
 
 pub fn Review.of(notes: Sheet, companions: [Stone]) -> Review {
+  // Each gap is judged once, against readings that depend on the stones and on no answer.
+  claim result.findings.size == notes.gaps.size
+  claim every at, gap in notes.gaps {
+    finding = result.findings[at]
+    finding.gap == gap
+      and finding.supported == evidence.weigh(notes.worn, companions)
+        .readings(gap.word.part, position_of(gap.index, notes.worn))
+      and finding.verdict == credit.judge(gap.answer, notes.traces(gap), finding.supported)
+      and finding.written == transcript.of_word(gap.answer, notes.traces(gap))
+  }
+
+  // Equal support earns equal credit, since the credit follows from the support alone.
+  claim every finding in result.findings {
+    finding.verdict.credit == credit.due(finding.gap.answer, finding.supported)
+  }
+
+  // No reading is called supported that the marks rule out.
+  claim every finding in result.findings {
+    every reading in finding.supported { could_become(carved(reading), notes.traces(finding.gap)) }
+  }
+
   found = evidence.weigh(notes.worn, companions)
   findings = notes.gaps.map(gap => examine(gap, notes, found))
   Review {
@@ -41,14 +62,27 @@ pub fn Review.credit(self) -> Int { @findings.sum(finding => finding.verdict.cre
 
 pub fn Review.possible_credit(self) -> Int { @findings.size * credit.full_credit }
 
-// The gap's place among the words of its part.
-fn position_of(gap: Gap, worn: Stone) -> Size {
-  worn.words[..gap.index].count(word => word.part == gap.word.part)
+// The place of the word with this index among the words of its part.
+fn position_of(index: Size, worn: Stone) -> Size {
+  require index < worn.words.size
+  claim worn.words_of(worn.words[index].part).get(result) == worn.words[index]
+
+  part = worn.words[index].part
+  proof filter_join(worn.words[..index], worn.words[index..], word => word.part == part)
+  worn.words[..index].count(word => word.part == part)
 }
 
 fn examine(gap: Gap, notes: Sheet, found: Evidence) -> Finding {
-  position = position_of(gap, notes.worn)
+  proved require notes.gaps.has(gap) and found.fits(notes.worn)
+  claim every reading in result.supported { could_become(carved(reading), notes.traces(gap)) }
+  claim result.verdict.credit == credit.due(gap.answer, result.supported)
+
+  position = position_of(gap.index, notes.worn)
   supported = found.readings(gap.word.part, position)
+  prove every account in found.accounts[gap.word.part] {
+    could_become(carved(account[position]), notes.traces(gap))
+  }
+
   verdict = credit.judge(gap.answer, notes.traces(gap), supported)
   fault: Fault? = if notes.misfit(gap) is some(misfit) {
     :marks(misfit)
@@ -73,6 +107,6 @@ fn clash_in(part: Part, findings: [Finding], worn: Stone, found: Evidence) -> Li
     .filter(
       finding => finding.gap.word.part == part and finding.supported.has(finding.gap.answer.reading)
     )
-    .map(finding => (position_of(finding.gap, worn), finding.gap.answer.reading))
+    .map(finding => (position_of(finding.gap.index, worn), finding.gap.answer.reading))
   if found.allows_together(part, readings) { none } else { readings.map(((_, reading)) => reading) }
 }

@@ -1,6 +1,7 @@
 // The learner's recording sheet: a worn stone, and what's been typed for each of its gaps.
 import ./letters { Letter }
 import ./marks { Misfit, Trace }
+import ./settling
 import ./stone { Stone, Word }
 import ./transcript { Answer }
 
@@ -12,9 +13,21 @@ pub type Sheet {
   pub readonly gaps: List<Gap>,
   pub readonly selected: Size,
 } where selected < gaps.size
+  // Each gap is a different word of the stone.
+  claim every gap in @gaps {
+    gap.index < @worn.words.size and gap.word == @worn.words[gap.index]
+  }
+  claim every j in 0..@gaps.size {
+    every i in 0..j { @gaps[i].index < @gaps[j].index }
+  }
 
 // The stone has to have a gap.
 pub fn Sheet.new(worn: Stone) -> Sheet {
+  claim every index, word in worn.words {
+    (any gap in result.gaps { gap.index == index })
+      == (settling.legible_word(worn.traces(word)) is none)
+  }
+
   var gaps = List<Gap>()
   for index, word in worn.words {
     if worn.read(word) is none { gaps.push(Gap { index, word }) }
