@@ -46,6 +46,8 @@ pub fn invent(number: Int, wear: Wear) -> Exercise {
 // three. So this tries a few times for such a gap. It doesn't insist, or the learner could count on
 // one.
 fn wear_instructively(fresh: Stone, wear: Wear, companions: [Stone], edit rng: Rng) -> Stone {
+  claim result.is_worn_from(fresh)
+
   for _ in 1..weathering_tries {
     worn = weather.weathered(fresh, wear, edit rng)
     if has_close_call(worn, companions) { return worn }

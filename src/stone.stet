@@ -1,7 +1,7 @@
 // The face of a stone: six centred lines, with a stop drilled before and after each word.
 import ./handbook { Part }
-import ./letters { band_count }
-import ./marks { Trace }
+import ./letters { Column, band_count }
+import ./marks { Trace, could_become }
 import ./settling
 
 // In columns. With its edges, a stone fits a terminal that's 80 wide.
@@ -75,8 +75,28 @@ pub fn Stone.read(self, word: Word) -> Text? {
   letters.to_text(try settling.legible_word(@traces(word)))
 }
 
+// Wear only hides: each cell is worn or is as it was, and the words are where they were.
+pub spec fn Stone.is_worn_from(self, fresh: Stone) -> Bool {
+  @words == fresh.words and @lines.size == fresh.lines.size and every line in 0..@lines.size {
+    @lines[line].size == fresh.lines[line].size and every x in 0..@lines[line].size {
+      every band in 0..band_count {
+        @lines[line][x][band] is :worn or @lines[line][x][band] == fresh.lines[line][x][band]
+      }
+    }
+  }
+}
+
+// So whatever fitted a word when it was fresh, as the carver's own letters did, still fits it.
+pub proof fn wear_keeps_what_fits(worn: Stone, fresh: Stone, word: Word, columns: [Column]) {
+  require worn.is_worn_from(fresh)
+  require word.line < fresh.lines.size, word.start <= word.end <= fresh.lines[word.line].size
+  claim if could_become(columns, fresh.traces(word)) { could_become(columns, worn.traces(word)) }
+}
+
 // Wears one cell. Rows are counted in bands from the top of the stone. Wear may run off the edge.
 pub fn Stone.wear(edit self, column: Int, row: Int) {
+  claim @is_worn_from(old self)
+
   if 0 <= column < width and 0 <= row < line_count * band_count {
     @lines[row / band_count][column][row % band_count] = :worn
   }
@@ -84,5 +104,7 @@ pub fn Stone.wear(edit self, column: Int, row: Int) {
 
 // Takes back the wear on a word, given the same stone as it was before.
 pub fn Stone.spare(edit self, word: Word, unworn: Stone) {
+  claim if (old self).is_worn_from(unworn) { @is_worn_from(unworn) }
+
   for column in word.start..word.end { @lines[word.line][column] = unworn.lines[word.line][column] }
 }

@@ -19,6 +19,8 @@ const least_patch_radius = 6
 const greatest_patch_radius = 13
 
 pub fn weathered(fresh: Stone, wear: Wear, edit rng: Rng) -> Stone {
+  claim result.is_worn_from(fresh)
+
   var face = copy fresh
   for word in patched_words(fresh, wear, edit rng) { lose_patch(edit face, word, edit rng) }
   for _ in 0..wear.flakes { lose_flake(edit face, edit rng) }
@@ -36,6 +38,8 @@ fn patched_words(fresh: Stone, wear: Wear, edit rng: Rng) -> List<Word> {
 
 // A stone that has flaked a little, and on which the marks still settle every letter.
 pub fn sheltered(fresh: Stone, edit rng: Rng) -> Stone {
+  claim result.is_worn_from(fresh)
+
   var face = copy fresh
   for _ in 0..flakes_on_sheltered { lose_flake(edit face, edit rng) }
   for word in fresh.words {
@@ -47,6 +51,8 @@ pub fn sheltered(fresh: Stone, edit rng: Rng) -> Stone {
 
 // Wears a piece that's the size of a stem or of a bar.
 fn lose_flake(edit face: Stone, edit rng: Rng) {
+  claim face.is_worn_from(old face)
+
   left = rng.below(stone.width)
   top = rng.below(stone.line_count) * band_count
   if rng.chance(0.4) {
@@ -59,6 +65,8 @@ fn lose_flake(edit face: Stone, edit rng: Rng) {
 
 // Wears a ragged oval over a word. It often nicks the lines above and below.
 fn lose_patch(edit face: Stone, word: Word, edit rng: Rng) {
+  claim face.is_worn_from(old face)
+
   middle = rng.between(word.start, word.end - 1)
   middle_row = word.line * band_count + 1
   radius = rng.between(least_patch_radius, greatest_patch_radius)
