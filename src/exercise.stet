@@ -10,6 +10,9 @@ import ./weather { Wear }
 
 pub const companion_count = 3
 
+// A random stone has a number that's short enough to pass on.
+pub const greatest_random_stone = 9999
+
 const earliest_workshop = 1660
 const latest_workshop = 1850
 const youngest = 18

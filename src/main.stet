@@ -17,9 +17,6 @@ data Options {
 
 Options is cli.Cli { stone as "--stone NUMBER", wear as "--wear" }
 
-// A random stone has a number that's short enough to pass on.
-const greatest_random_stone = 9999
-
 // How long the program has to finish after a signal such as SIGTERM.
 const time_to_stop = 5s
 
@@ -44,7 +41,7 @@ fn main() -> u8 {
   number = if options.stone is some(chosen) {
     Int(chosen)
   } else {
-    1 + Random.below(greatest_random_stone)
+    1 + Random.below(exercise.greatest_random_stone)
   }
 
   var app = App.new(exercise.invent(number, options.wear))

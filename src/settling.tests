@@ -1,4 +1,6 @@
 import random
+import ./hand
+import ./handbook { Part }
 import ./samples { lost, worn }
 
 // The word, with a dash for each letter that isn't settled.
@@ -68,4 +70,13 @@ test "a word is legible only if all of its letters are settled" {
   expect legible_word(worn("EAST", ".........^^^^")) == letters.of_text("EAST")
   expect legible_word(worn("EAST", ".__")) is none
   expect legible_word(lost("I")) is none
+}
+
+test "every stock word is legible in every hand, until it's worn" {
+  phrases = Part.all.flat_map(part => copy handbook.stock(part))
+  for word in Set.of(
+    hand.all.flat_map(carver => phrases.flat_map(phrase => carver.spell(phrase)))
+  ) {
+    expect legible_word(worn(word, "")) == letters.of_text(word)
+  }
 }

@@ -59,3 +59,24 @@ test "the longest wording fits the stone in every hand" {
     expect carve(longest.wording(carver)).words.all(word => word.stops().all(x => 0 <= x < width))
   }
 }
+
+// Mary's stone, with each stock phrase in turn.
+fn with_every_phrase() -> List<Epitaph> {
+  handbook.stock(:opening).map(opening => Epitaph { ..mary, opening })
+    + handbook.stock(:forename).map(forename => Epitaph { ..mary, forename })
+    + handbook.stock(:surname).map(surname => Epitaph { ..mary, surname })
+    + handbook.stock(:description).map(description => Epitaph { ..mary, description })
+    + handbook.stock(:closing).map(closing => Epitaph { ..mary, closing })
+}
+
+test "every stock phrase is cut as it's spelled, in every hand" {
+  carver = each(hand.all)
+  for text in with_every_phrase() {
+    wording = text.wording(carver)
+    face = carve(wording)
+    expect face.words.map(word => word.part) == wording.map(word => word.part)
+    for at, word in face.words {
+      expect face.traces(word) == samples.worn(wording[at].text, "")
+    }
+  }
+}
