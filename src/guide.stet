@@ -13,7 +13,7 @@ pub fn page() -> List<Paragraph> {
     plain("• stands between words, so you always know how wide a gap is.", 2),
     blank(),
     plain(
-      "Type a whole word for each gap. It fits if it keeps every stroke, cuts no smooth stone and fills the gap. It's supported if it also agrees with the Handbook, and with the habits and years that the Workshop's stones show. If no stone shows a habit either way, both spellings are supported."
+      "Type a whole word for each gap. It fits if it keeps every stroke, cuts no smooth stone and fills the gap. It's supported if it also agrees with the Handbook, and with the habits and years that the Workshop's stones show. If no stone shows a habit either way, not even the worn one, both spellings are supported."
     ),
     blank(),
     heading("If the evidence supports   state one   query one with ?   leave it open"),

@@ -1,4 +1,4 @@
-// The handbook's page for one part of an inscription. It has every fact that the review relies on.
+// The handbook as it's shown. It has every fact that the review relies on.
 import ./hand { Habit }
 import ./handbook { Part }
 import ./letters
@@ -9,14 +9,23 @@ import ./styles
 const indent = 2
 const table_width = 72
 
-pub fn of_part(part: Part) -> List<Paragraph> {
+// The whole handbook, beginning with this part. The others are needed too, even if they have no
+// gap, since it may be only their words that show a habit.
+pub fn opened_at(first: Part) -> List<Paragraph> {
+  others = Part.all.filter(part => part != first)
+  pointer = "The other parts are below, and their words show the same habits."
+  section(first)
+    + [plain(pointer, indent, styles.muted), blank(), heading("The letters, with their widths")]
+    + specimens(first)
+    + others.flat_map(part => [blank()] + section(part))
+}
+
+fn section(part: Part) -> List<Paragraph> {
   [heading("{part.title}, with the width of each word")]
     + stock_table(part)
     + rules(part)
     + [blank(), heading("A carver keeps to each of these habits always, or never")]
-    + Habit.all.filter_map(habit => habit_entry(habit, part))
-    + [blank(), heading("The letters, with their widths")]
-    + specimens(part)
+    + Habit.all.flat_map(habit => habit_entry(habit, part))
 }
 
 fn width_of(word: Str) -> Int { letters.width(letters.of_text(word)) }
@@ -29,10 +38,13 @@ fn with_widths(phrase: Str) -> Text {
 fn stock_table(part: Part) -> List<Paragraph> {
   var stock = copy handbook.stock(part)
   if part is :forename | :surname { stock.sort_by(name => width_of(name)) }
-  cells = stock.map(phrase => with_widths(phrase))
-  cell_width = (cells.map(cell => cell.size).max() else panic("the stock is empty")) + 2
+  in_columns(stock.map(phrase => with_widths(phrase)), indent)
+}
+
+fn in_columns(cells: [Text], margin: Size) -> List<Paragraph> {
+  cell_width = (cells.map(cell => cell.size).max() else panic("a table is empty")) + 2
   cells.chunks(table_width / cell_width).map(row => {
-    plain(row.map(cell => cell.pad_end(cell_width)).join(""), indent)
+    plain(row.map(cell => cell.pad_end(cell_width)).join(""), margin)
   })
 }
 
@@ -53,18 +65,21 @@ fn rules(part: Part) -> List<Paragraph> {
   }
 }
 
-// Returns none if the habit changes no word of this part.
-fn habit_entry(habit: Habit, part: Part) -> Paragraph? {
+// It's empty if the habit changes no word of this part.
+fn habit_entry(habit: Habit, part: Part) -> List<Paragraph> {
   words = Set.of(handbook.stock(part).flat_map(phrase => phrase.words().list())).keys()
   changed = words.filter(word => habit.apply(word) != word)
-  first = try changed.first()
-  detail = match habit {
-    :old_spelling | :short_names => changed.map(word => with_widths(habit.apply(word))).join(", ")
-    :i_for_j | :v_for_u =>
-      "{with_widths(first)} becomes {with_widths(habit.apply(first))}, and so on"
+  first = changed.first() else return []
+  match habit {
+    :old_spelling | :short_names => {
+      forms = changed.map(word => "{with_widths(habit.apply(word))} for {word}")
+      [plain("{habit.title}:", indent)] + in_columns(forms, 2 * indent)
+    }
+    :i_for_j | :v_for_u => {
+      example = "{with_widths(first)} becomes {with_widths(habit.apply(first))}"
+      [plain("{habit.title}: {example}, and so on", indent)]
+    }
   }
-
-  plain("{habit.title}: {detail}", indent)
 }
 
 fn specimens(part: Part) -> List<Paragraph> {

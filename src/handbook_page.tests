@@ -1,4 +1,4 @@
-fn page(part: Part) -> Text { prose.to_text(of_part(part)) }
+fn page(part: Part) -> Text { prose.to_text(section(part)) }
 
 test "every stock phrase is listed, with the width of each word" {
   for part in Part.all {
@@ -16,6 +16,16 @@ test "every old spelling and short name is listed" {
       expect phrase.words().all(word => text.contains(habit.apply(word)))
     }
   }
+}
+
+test "a changed word is given with the plain one" {
+  expect page(:opening).contains("YE 8 for THE") and page(:forename).contains("WM 12 for WILLIAM")
+}
+
+test "wherever the handbook opens, it has every part" {
+  first = each(Part.all)
+  whole = prose.to_text(opened_at(first))
+  expect whole.starts_with(page(first)) and Part.all.all(part => whole.count(page(part)) == 1)
 }
 
 test "a page has just the habits that bear on its part" {

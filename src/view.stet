@@ -80,7 +80,7 @@ fn stone_page(edit state: App) {
 fn lookup_page(edit state: App) {
   part = state.sheet.current().word.part
   show_picture(picture.of_selected_line(state.sheet))
-  prose.show("handbook {part.name}", handbook_page.of_part(part))
+  prose.show("handbook {part.name}", handbook_page.opened_at(part))
   entry(edit state)
   key_hints("←→ gap   ? query   ↑↓ scroll   Enter next")
 }

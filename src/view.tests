@@ -1,11 +1,13 @@
 // A Session runs the view with no terminal. These tests use Mary's stone, whose gaps were cut as
 // MARY, YORK and 59.
+import ./exercise
 import ./review
 import ./samples
 
 const left = "\x1b[D"
 const right = "\x1b[C"
 const down = "\x1b[B"
+const page_down = "\x1b[6~"
 const back_tab = "\x1b[Z"
 const delete = "\x1b[3~"
 const escape = "\x1b"
@@ -80,6 +82,15 @@ test "the handbook opens at the selected gap's part, and takes readings too" {
 test "the handbook scrolls down to the alphabet" {
   nop = "█▄ █ ▄▀▀▄ █▀▀▄ ▄▀▀▄"
   expect not screen_after("\t").contains(nop) and screen_after("\t" + down.repeat(20)).contains(nop)
+}
+
+test "the handbook has the spellings of parts that have no gap" {
+  // The gaps are in the forename and the description. Only words of other parts, such as THE and
+  // DIED, show that this carver wouldn't have cut KYND.
+  var player = Player { ..Player.new(), state: App.new(exercise.invent(918, :light)) }
+  var shown = player.press("\t")
+  for _ in 0..8 { shown.add(player.press(page_down)) }
+  expect shown.contains("YE 8 for THE") and shown.contains("DYED 18 for DIED")
 }
 
 test "the workshop's page goes round its three stones, and takes no readings" {
