@@ -20,7 +20,7 @@ pub spec fn Epitaph.is_from_stock(self) -> Bool {
     and stock(:closing).has(@closing)
 }
 
-fn Epitaph.phrase(self, part: Part) -> Text {
+pub fn Epitaph.phrase(self, part: Part) -> Text {
   match part {
     :opening => @opening
     :forename => @forename

@@ -87,10 +87,9 @@ fn invent_epitaphs(edit rng: Rng) -> List<Epitaph> {
   // The review tries no greater age than this.
   claim every text in result { 0 <= text.life.age <= evidence.greatest_age }
 
-  claim sharing_holds(result.map(text => text.opening))
-  claim sharing_holds(result.map(text => text.surname))
-  claim sharing_holds(result.map(text => text.description))
-  claim sharing_holds(result.map(text => text.closing))
+  claim every part: Part {
+    if part.can_be_shared { sharing_holds(result.map(text => text.phrase(part))) }
+  }
 
   first_year = rng.between(earliest_workshop, latest_workshop)
   openings = choose_phrases(:opening, edit rng)

@@ -1,14 +1,15 @@
 // What a recorder knows before seeing any stone: the parts of an epitaph, and the stock wording of
 // each. Everything here is in plain spelling, and is shown to the learner.
 
-// In the order that they're carved.
-pub table Part | title: Str {
-  opening      | "Openings"
-  forename     | "Forenames"
-  surname      | "Surnames"
-  description  | "Descriptions"
-  dates        | "Dates"
-  closing      | "Closings"
+// In the order that they're carved. If a part can be shared, and the workshop's other stones all
+// have the same words for it, so has the worn one.
+pub table Part | title: Str     | can_be_shared: Bool {
+  opening      | "Openings"     | true
+  forename     | "Forenames"    | false
+  surname      | "Surnames"     | true
+  description  | "Descriptions" | true
+  dates        | "Dates"        | false
+  closing      | "Closings"     | true
 }
 
 // The stones of one workshop were all cut within this many years of each other.

@@ -49,8 +49,10 @@ fn in_columns(cells: [Text], margin: Size) -> List<Paragraph> {
 }
 
 fn rules(part: Part) -> List<Paragraph> {
-  match part {
-    :dates => [
+  if part.can_be_shared {
+    [plain("If all three of the workshop's stones have the same one, so has this stone.")]
+  } else if part == :dates {
+    [
       plain(
         "The age is the year of death less the year of birth, or one less than that if the last birthday was still to come."
       ),
@@ -58,10 +60,8 @@ fn rules(part: Part) -> List<Paragraph> {
         "A workshop's stones have years of death no more than {handbook.working_years} years apart."
       ),
     ]
-    :forename => []
-    :opening | :surname | :description | :closing => [
-      plain("If all three of the workshop's stones have the same one, so has this stone."),
-    ]
+  } else {
+    []
   }
 }
 

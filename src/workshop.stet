@@ -25,7 +25,9 @@ pub fn study(companions: [Stone]) -> Workshop {
   for part in Part.all {
     phrases = companions.map(companion => read_part(companion, part))
     hands.retain(carver => phrases.all(words => could_cut(carver, part, words)))
-    if part != :dates and phrases.all(words => words == phrases[0]) { shared[part] = phrases[0] }
+    if part.can_be_shared and phrases.all(words => words == phrases[0]) {
+      shared[part] = phrases[0]
+    }
   }
 
   deaths = companions.map(companion => death_year(companion)).sorted()

@@ -17,6 +17,11 @@ test "a phrase counts as shared only if every stone has it" {
   expect shared.keys() == [:closing] and shared[:closing] == ["REST", "IN", "PEACE"]
 }
 
+test "a forename isn't shared, since the handbook doesn't say that it can be" {
+  expect study(List.filled(3, samples.cut(samples.mary))).shared.keys()
+    == [:opening, :surname, :description, :closing]
+}
+
 test "another stone is within thirty years of every known one" {
   known = study(companions())
   expect (known.first_year, known.last_year) == (1760, 1800)
