@@ -1,6 +1,10 @@
 import random
 import ./epitaph { Epitaph }
 import ./exercise
+import ./handbook_page
+import ./picture
+import ./prose
+import ./recorder { Handbook }
 import ./samples { companions, cut, erase, mary }
 import ./weather { Wear }
 
@@ -160,4 +164,43 @@ test "the supported words are just those of the stock phrases that fit" (seed: u
   for at in 0..3 {
     expect readings_of(face, :description, at) == as_text(allowed.map(words => words[at]))
   }
+}
+
+// The worn stone is judged as the plain model judges its picture, word for word.
+fn expect_as_recorder_finds(worn: Stone, others: [Stone]) {
+  book =
+    Handbook.read(prose.to_text(handbook_page.opened_at(:opening)).lines().map(line => Text(line)))
+  found = weigh(worn, others)
+  readings = Part.all.flat_map(part => List.filled_by(worn.words_of(part).size, position => {
+    found.readings(part, position).map(word => letters.to_text(word))
+  }))
+
+  expect readings == book.supported(
+    picture.of_stone(worn).text(),
+    others.map(face => picture.of_stone(face).text()),
+  )
+}
+
+test "every word's supported readings are the plain model's" (
+  number: u32,
+  wear: Wear,
+  losses: u32,
+) {
+  set_time_limit(120s)
+  var made = exercise.invent(number, wear)
+
+  // Ordinary wear seldom hides enough for a habit or a shared phrase to decide anything.
+  for index in 0..made.worn.words.size {
+    if ((losses >> index) & 1) == 1 { erase(edit made.worn, index) }
+  }
+
+  expect_as_recorder_finds(made.worn, made.companions)
+}
+
+test "in every hand, they're the plain model's when all but the forename or surname is lost" {
+  carver = each(hand.all)
+  kept = each(forename, forename + 1)
+  text = Epitaph { ..mary, forename: "JAMES", surname: "JUDD" }
+  lost = List.filled_by(rest + 3, index => index).filter(index => index != kept)
+  expect_as_recorder_finds(without(lost, text, carver), companions(carver))
 }
