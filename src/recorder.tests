@@ -212,3 +212,26 @@ pub fn Handbook.supported(self, worn_picture: Str, other_pictures: [Text]) -> Li
 
   readings
 }
+
+// The index of the word that's between the bars, among all of the stone's words.
+pub fn selected_word(picture: Str) -> Int {
+  var earlier = 0
+  for line in picture.lines().filter(row => row.contains("│")).chunks(3) {
+    (before, rest) = line[1].cut_text("┃")
+    if rest is not none { return earlier + before.count("•") }
+    earlier += before.count("•") - 1
+  }
+
+  panic("no word is selected")
+}
+
+// The keys for the answer that the guide's table gives the most credit for.
+pub fn best_answer(guide: Str, readings: [Text]) -> Text {
+  rows = guide.lines().map(line => line.words().filter_map(word => word.to_int()))
+  [one, few, many] = rows.filter(numbers => numbers.size >= 3) else panic("there's no table")
+
+  // The middle row begins with its range, as in "2 to 3 readings".
+  row = if readings.size == 1 { one } else if readings.size <= few[1] { few } else { many }
+  choices: List<Text> = [readings[0], readings[0] + "?", ""]
+  choices[row.last_items(3).find_max_by(credit => credit) else panic("the row is empty")]
+}

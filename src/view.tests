@@ -1,8 +1,11 @@
 // A Session runs the view with no terminal. These tests use Mary's stone, whose gaps were cut as
 // MARY, YORK and 59.
 import ./exercise
+import ./recorder { Handbook }
 import ./review
 import ./samples
+import ./transcript { Answer }
+import ./weather { Wear }
 
 const left = "\x1b[D"
 const right = "\x1b[C"
@@ -164,4 +167,82 @@ test "the guide fits on one screen, and Enter leaves it" {
   shown = screen_after(back_tab)
   expect shown.contains("Restore the Worn Inscription") and shown.contains("however sure you are.")
   expect screen_after("{back_tab}\r") == screen_after("")
+}
+
+// The rows of the handbook that are in view, without the margin or the scroll bar.
+fn handbook_rows(shown: Str) -> List<Text> {
+  shown.lines()[4..21].map(row => Text(row.trim_prefix(" ").trim_suffix("┃").trim_end()))
+}
+
+// Scrolls from the top of the handbook to its end.
+fn Player.read_handbook(edit self) -> Handbook {
+  var in_view = handbook_rows(@press("")), lines = copy in_view
+  loop {
+    next = handbook_rows(@press(down))
+    if next == in_view { return Handbook.read(lines) }
+    lines.push(next[next.size - 1])
+    in_view = next
+  }
+}
+
+// Turns through the pages and answers each gap, knowing only what the screen shows. That leads to
+// the transcript. Returns the keys that were typed for each word that was a gap.
+fn Player.restore_by_sight(edit self) -> Map<Int, Text> {
+  worn = @press("")
+  _ = @press("\t")
+  book = @read_handbook()
+  others = [@press("\t"), @press(right), @press(right)]
+  guide_text = @press("\t\t")
+  supported = book.supported(worn, others)
+
+  var shown = @press("\r"), typed = Map<Int, Text>()
+  while shown.contains(" wide:") {
+    word = recorder.selected_word(shown)
+    expect not typed.has(word)
+    typed[word] = recorder.best_answer(guide_text, supported[word])
+    shown = @press(typed[word] + "\r")
+  }
+
+  typed
+}
+
+// The rows that a transcript should have. What each word should be is proved of `of_word`.
+fn transcript_rows(made: exercise.Exercise, typed: Map<Int, Text>) -> Text {
+  var rows = List.filled(6, Text())
+  for index, word in made.worn.words {
+    keys = typed.get(index) else ""
+    answer = Answer {
+      reading: letters.of_text(keys.trim_suffix("?")),
+      is_doubtful: keys.ends_with("?"),
+    }
+
+    rows[word.line].add(" " + transcript.of_word(answer, made.worn.traces(word)))
+  }
+
+  rows.map(row => Text(row.trim())).join("\n")
+}
+
+fn without_margins(shown: Str) -> Text {
+  shown.lines().map(row => row.trim_suffix("┃").trim()).join("\n")
+}
+
+fn expect_full_credit_by_sight(number: Int, wear: Wear) {
+  made = exercise.invent(number, wear)
+  var player = Player { ..Player.new(), state: App.new(made) }
+  typed = player.restore_by_sight()
+  draft = player.press("")
+  reviewed = player.press("\ry")
+  expect reviewed.contains("wear: {4 * typed.size} of {4 * typed.size}")
+  for text in [draft, reviewed, player.state.reports[0]] {
+    expect without_margins(text).contains("\n{transcript_rows(made, typed)}\n")
+  }
+}
+
+test "full credit can be earned from what's on the screen" {
+  set_time_limit(120s)
+  expect_full_credit_by_sight(each(1..=8), each(Wear.all))
+}
+
+test "so it can where a habit shows only in parts that have no gap" {
+  expect_full_credit_by_sight(918, :light)
 }
