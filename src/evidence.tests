@@ -1,6 +1,7 @@
 import random
 import ./epitaph { Epitaph }
 import ./exercise
+import ./hand { Habit }
 import ./handbook_page
 import ./picture
 import ./prose
@@ -203,4 +204,41 @@ test "in every hand, they're the plain model's when all but the forename or surn
   text = Epitaph { ..mary, forename: "JAMES", surname: "JUDD" }
   lost = List.filled_by(rest + 3, index => index).filter(index => index != kept)
   expect_as_recorder_finds(without(lost, text, carver), companions(carver))
+}
+
+// Mary's words have no J, no U and no short form. Each of these has some in just one part.
+const telling: List<Epitaph> = [
+  mary,
+  Epitaph { ..mary, opening: "IN HONOUR OF" },
+  Epitaph { ..mary, forename: "SAMUEL" },
+  Epitaph { ..mary, forename: "JOSEPH" },
+  Epitaph { ..mary, surname: "JUDD" },
+  Epitaph { ..mary, description: "A JUST SOUL" },
+  Epitaph { ..mary, closing: "GOD IS JUST" },
+]
+
+// This shares no phrase with Mary's stone, and shows no more than hers does.
+const ann = Epitaph {
+  ..mary,
+  opening: "HERE RESTS",
+  forename: "ANN",
+  surname: "WEBB",
+  description: "A DEAR FRIEND",
+  closing: "AT PEACE",
+}
+
+test "a habit counts even if just one part of one stone shows it" {
+  carver = each(samples.plain_hand, Hand { habits: copy Habit.all })
+  var texts = [ann, mary, ann, mary]
+  texts[each(0..4)] = each(telling)
+  others = texts[..3].map(text => cut(text, carver))
+
+  expect_as_recorder_finds(without([each(forename, forename + 1)], texts[3], carver), others)
+}
+
+test "the dates' own words can be all that shows old spelling" {
+  carver = each(samples.plain_hand, Hand { habits: [:old_spelling] })
+  var worn = cut(ann, carver)
+  for index in 0..worn.words.size { erase(edit worn, index) }
+  expect_as_recorder_finds(worn, List.filled(3, cut(ann, carver)))
 }
