@@ -79,10 +79,6 @@ fn examine(gap: Gap, notes: Sheet, found: Evidence) -> Finding {
 
   position = position_of(gap.index, notes.worn)
   supported = found.readings(gap.word.part, position)
-  prove every account in found.accounts[gap.word.part] {
-    could_become(carved(account[position]), notes.traces(gap))
-  }
-
   verdict = credit.judge(gap.answer, notes.traces(gap), supported)
   fault: Fault? = if notes.misfit(gap) is some(misfit) {
     :marks(misfit)

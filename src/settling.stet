@@ -90,6 +90,7 @@ fn can_extend(avoided: Placed, traces: [Trace], can_fill: [Bool]) -> Bool {
   claim result != is_unavoidable(avoided, traces)
 
   for code in u8('0')..'Z' + 1 {
+    // No reading that ends in a letter tried so far can avoid it.
     invariant every reading: [Letter] {
       if reading.size > 0
           and reading[reading.size - 1] < code
@@ -130,12 +131,13 @@ pub fn settled_letters(traces: [Trace]) -> List<Placed> {
   var settled = List<Placed>()
   for start in 0..traces.size {
     invariant is_in_order(settled)
+
+    // It has just the settled letters that begin to the left of here.
     invariant every placed: Placed {
       settled.has(placed) == (placed.start < start and is_found(placed, traces))
     }
 
     for at, letter in alphabet {
-      invariant is_in_order(settled)
       invariant every placed: Placed {
         settled.has(placed)
           == (is_found(placed, traces)

@@ -29,9 +29,7 @@ fn restored(reading: [Letter], traces: [Trace]) -> Text {
 
   word = settling.place(reading)
   var text = ""
-  for at, placed in word {
-    invariant text.bytes == as_restored(word[..at], traces)
-
+  for placed in word {
     if settling.is_settled(placed, traces) {
       text.push(placed.letter)
     } else {

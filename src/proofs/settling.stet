@@ -1,6 +1,6 @@
 part of settling
 
-// What's said of every reading holds of this one, which a proof may have put together.
+// What's said of every reading holds of this one, such as the empty one.
 proof fn has_what_is_unavoidable(reading: [Letter], placed: Placed, traces: [Trace]) {
   require traces.size <= 1 << 56, could_become(carved(reading), traces)
   claim if is_unavoidable(placed, traces) { has_placed(reading, placed) }
@@ -17,7 +17,6 @@ proof fn still_avoided(last: Letter, avoided: Placed, traces: [Trace], start: In
       if could_become(carved(reading), traces[..start]) { has_placed(reading, avoided) }
     } by {
       prove carved(reading + [last]) == carved(reading) + shape(last)
-      has_what_is_unavoidable(reading + [last], avoided, traces)
     }
   }
 }
@@ -69,10 +68,7 @@ proof fn same_letters_same_list(a: [Placed], b: [Placed]) {
   require every placed in a { b.has(placed) }, every placed in b { a.has(placed) }
   claim a == b
 
-  if a.size > 0 and b.size > 0 {
-    prove a[a.size - 1] == b[b.size - 1]
-    same_letters_same_list(a[..a.size - 1], b[..b.size - 1])
-  }
+  if a.size > 0 and b.size > 0 { same_letters_same_list(a[..a.size - 1], b[..b.size - 1]) }
 }
 
 // A settled letter is in every reading, so those that were found belong to this one.
@@ -82,15 +78,11 @@ proof fn none_is_missed(found: [Placed], cut: [Letter], traces: [Trace]) {
   claim found == settled_in(laid_out(cut), traces)
 
   layout_is_orderly(cut)
-  prove every placed in found { laid_out(cut).has(placed) } by {
-    has_what_is_unavoidable(cut, placed, traces)
-  }
-
+  prove every placed in found { laid_out(cut).has(placed) }
   prove every placed in laid_out(cut) {
     if marks_settle(placed, traces) { is_found(placed, traces) }
   }
 
-  prove is_rising(found)
   settled_ones_rise(laid_out(cut), traces)
   same_letters_same_list(found, settled_in(laid_out(cut), traces))
 }

@@ -86,6 +86,5 @@ pub proof fn open_gap_shows_what_is_settled(word: [Placed], traces: [Trace]) {
     before = as_left_open(word[..word.size - 1], traces)
     reads_on(before, last.letter)
     reads_past(before + ['['], "---")
-    prove before + "[---]" == before + ['['] + "---" + [']']
   }
 }
