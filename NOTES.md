@@ -30,6 +30,7 @@
   all three other stones share is on the worn one too.
 - A carver keeps each habit always or never. The worn stone is evidence of habits too, and a habit
   that no stone shows either way leaves both spellings supported.
+- The handbook opens at the selected gap's part. The letters and all of the other parts follow it.
 - Each gap is judged by the stone, and not by the learner's other readings. Supported readings in
   one phrase, or among the dates, that can't all be right keep their credit, and the review says so.
 - While typing, the learner is told only whether a reading fits. Enter won't go on from one that

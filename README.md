@@ -24,7 +24,7 @@ works without colour. It reads and writes no files. Your reviews are printed whe
 | `?` | Query the reading, or take the query back |
 | Delete | Clear the gap, which leaves it open |
 | ← → | Choose a gap, or another of the workshop's stones |
-| ↑ ↓ | Scroll a page of text |
+| ↑ ↓ | Scroll a page of text, such as the handbook |
 | Enter | Go on to the next gap. On the transcript, hand it in |
 | Tab, Shift-Tab | Turn to the Stone, Handbook, Workshop, Transcript or Guide |
 | `n` | After a review, take the next stone |
@@ -44,20 +44,43 @@ isn't supported earns nothing. Otherwise a gap earns up to 4, whichever reading 
 
 ## What's proved
 
-- A reading is found to fit exactly when its letters fill the gap and match every unworn cell.
-- A letter of a word's transcript is marked as seen only if every string of letters and digits that
-  fits has that letter in that place. No letter is restored from a reading that doesn't fit.
-- Given a gap's list of supported readings, two readings that fit, are both on it or both off it,
-  and are both queried or both not, earn the same credit. A reading earns something just when it
-  fits and is on the list, and an open gap always does. Stating one of several is always marked as
-  outrunning the evidence.
+These hold for every input, of calls that return. Nothing proves that a call can't panic.
+
+- **Fitting.** A reading is found to fit exactly when its letters fill the gap and match every
+  unworn cell. The proof takes the shapes of the letters as given.
+- **Gaps.** A letter is settled exactly when a stroke of it survives and every string of letters and
+  digits that fits has it in that place. A new sheet has a gap for each word with a letter that isn't
+  settled, and for no other. A word that isn't a gap is read as it was cut.
+- **Brackets,** as far as the text of each word. A reading that fits is written in full, with just
+  its unsettled letters in brackets, and `(?)` if it's queried. An open gap, or a reading that doesn't
+  fit, is written as all of the settled letters, with `[---]` for each run of the others.
+- **Credit,** as far as each gap's verdict in the review. It's exactly what the table above gives,
+  for the gap's list of supported readings. That list depends on the stones and on nobody's answers,
+  and has no reading twice and none that doesn't fit. So equally supported readings earn the same, a
+  misfit earns nothing, and an unsupported guess earns less than an open gap. Stating one of several
+  is always marked as outrunning the evidence. Which readings are on the list is only tested.
+- **Invented epitaphs** keep the handbook's promises: the wording is from its stock, the dates add up,
+  the deaths are at most 30 years apart, and an opening, surname, description or closing that the
+  three other stones share is on the worn one. Spelling and carving them is only tested.
+- **Wear** only hides. It changes no cell that it leaves, so what fitted the fresh stone still fits.
+
+What's said of gaps and open words supposes that some string fits the marks, as the carved one does.
 
 ## What's only tested
 
-- Finding the supported readings, which is compared with a plain model for dates and phrases.
-- Writing the brackets into the text, and that a letter which the marks do settle isn't bracketed.
-- That each stone is fair: it has a gap, what was carved fits and is supported, the other stones
-  are legible, and full credit can be earned.
-- The shapes of the letters, the screen, the keys and the wording of the review.
+- **Which readings are supported.** For names, phrases, dates, habits and shared phrases, they're
+  compared with a plain model that has only the handbook's text and the stones' pictures. That's
+  done on generated stones, and on made-up ones in all 16 hands.
+- **That each stone is fair:** it has a gap, what was carved fits and is supported, and the other
+  stones are legible. The gate checks stones 1 to 300 in each wear, and some generated numbers.
+  `slow/every_stone.stet` checks 1 to 9999, which are all that a random start can give. Every stock
+  phrase is carved in every hand.
+- **That the screen shows enough.** On 25 stones, that model turns the pages, scrolls the handbook,
+  types its answers and earns full credit.
+- Joining the words into the transcript's lines, adding up the credit, and showing and printing both.
+- The shapes of the letters, the keys, the rest of the screen and the wording of the review.
 
-Indexes and arithmetic that aren't proved are checked at run time.
+## What's checked at run time
+
+That a stone has a gap, that its lines fit its width, and that the other stones are legible. So are
+indexes and arithmetic that aren't proved. If one of those fails, the program panics.
