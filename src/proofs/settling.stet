@@ -1,6 +1,6 @@
 part of settling
 
-// What's said of every reading holds of this one, such as the empty one.
+// What's said of every reading holds of this one, which a proof may have put together.
 proof fn has_what_is_unavoidable(reading: [Letter], placed: Placed, traces: [Trace]) {
   require traces.size <= 1 << 56, could_become(carved(reading), traces)
   claim if is_unavoidable(placed, traces) { has_placed(reading, placed) }
@@ -17,6 +17,9 @@ proof fn still_avoided(last: Letter, avoided: Placed, traces: [Trace], start: In
       if could_become(carved(reading), traces[..start]) { has_placed(reading, avoided) }
     } by {
       prove carved(reading + [last]) == carved(reading) + shape(last)
+
+      // The longer reading fits all of the traces, so it has the letter, and not as its last.
+      has_what_is_unavoidable(reading + [last], avoided, traces)
     }
   }
 }
@@ -78,7 +81,11 @@ proof fn none_is_missed(found: [Placed], cut: [Letter], traces: [Trace]) {
   claim found == settled_in(laid_out(cut), traces)
 
   layout_is_orderly(cut)
-  prove every placed in found { laid_out(cut).has(placed) }
+  prove every placed in found { laid_out(cut).has(placed) } by {
+    // What was cut is one of the readings that fit.
+    has_what_is_unavoidable(cut, placed, traces)
+  }
+
   prove every placed in laid_out(cut) {
     if marks_settle(placed, traces) { is_found(placed, traces) }
   }
