@@ -19,3 +19,12 @@ test "a wrong reading hides no stroke, and stays inside its gap" {
   expect forename_rows(of_sheet(filled_in(worn_mary(), ["wwww", "", ""])))
     == ["┃ █▄ ▄█ ⣿   ⣿ ⣿   █ █ ┃", "┃ █×▀×█ ⣿⣤⠛⣤⣿ ⣿⣤⠛××█××┃", "┃ ▀   ▀ ⠛   ⠛ ⠛   ×▀× ┃"]
 }
+
+test "a worn foot still looks worn when it's read as an F" {
+  // The F of IN MEMORY OF loses just the cells where an E would have its foot.
+  var face = worn_mary()
+  word = face.words[2]
+  for column in word.end - 3..word.end - 1 { face.wear(column, 2) }
+  feet = of_sheet(filled_in(face, ["of"])).text().lines()[3]
+  expect feet != of_stone(worn_mary()).text().lines()[3]
+}
