@@ -1,4 +1,7 @@
+import random
+import ./exercise
 import ./samples { filled_in, worn_mary }
+import ./weather { Wear }
 
 // The three rows that have the forename.
 fn forename_rows(frame: Frame) -> List<Text> {
@@ -27,4 +30,25 @@ test "a worn foot still looks worn when it's read as an F" {
   for column in word.end - 3..word.end - 1 { face.wear(column, 2) }
   feet = of_sheet(filled_in(face, ["of"])).text().lines()[3]
   expect feet != of_stone(worn_mary()).text().lines()[3]
+}
+
+// What each cell says of the stone, without colour: which stroke survives, or that it's smooth. Any
+// other sign says neither.
+fn surface_shown(frame: Frame) -> List<Char?> {
+  frame.text().char_list().map(cell => match cell {
+    '█' | '▀' | '▄' | ' ' => some(cell)
+    '×' => some(' ')
+    else => none
+  })
+}
+
+test "no reading changes what looks cut, smooth or worn" (number: u32, wear: Wear) {
+  worn = exercise.invent(number, wear).worn
+  var rng = random.new(number), notes = Sheet.new(worn)
+  for _ in 0..notes.gaps.size {
+    for letter in rng.sample(letters.alphabet, rng.below(10)) { notes.type_letter(letter) }
+    notes.move(1)
+  }
+
+  expect surface_shown(of_sheet(notes)) == surface_shown(of_sheet(Sheet.new(worn)))
 }
