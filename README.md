@@ -5,9 +5,9 @@ block letters and wears it away. You type the missing words, helped by a handboo
 the dates, and three better-preserved stones by the same carver. It gives you a transcript with the
 restored letters in brackets, and a review of the guesses that outran the evidence.
 
-    ┃ █▄ ▄█ ░░░░░░░░░ █ █ ┃        ┃ █▄ ▄█ ⣤⠛⠛⣤ ⣿⠛⠛⣤ █ █ ┃
-    ┃ █ ▀ █ ░░░░░░░░░  █  ┃   →    ┃ █ ▀ █ ⣿⠛⠛⣿ ⣿⠛⣿   █  ┃   →    M[AR]Y
-    ┃ ▀   ▀ ░░░░░░░░░  ▀  ┃        ┃ ▀   ▀ ⠛  ⠛ ⠛  ⠛  ▀  ┃
+    ┃ █▄ ▄█ ░░░░░░░░░ █ █ ┃        ┃ █▄ ▄█ ⣤⠛⠛⣤·⣿⠛⠛⣤ █ █ ┃
+    ┃ █ ▀ █ ░░░░░░░░░  █  ┃   →    ┃ █ ▀ █ ⣿⠛⠛⣿·⣿⠛⣿·  █  ┃   →    M[AR]Y
+    ┃ ▀   ▀ ░░░░░░░░░  ▀  ┃        ┃ ▀   ▀ ⠛··⠛·⠛··⠛  ▀  ┃
 
 ## Running it
 

@@ -9,7 +9,7 @@ pub fn page() -> List<Paragraph> {
     plain("Record an old memorial, and keep what you see apart from what you suppose."),
     blank(),
     plain("█ is a stroke that survives. Blank stone is smooth, and was never cut.", 2),
-    plain("░ is worn, and could have held anything. ⣿ is your own reading, in chalk.", 2),
+    plain("░ is worn, and could have held anything. You chalk over it in ⣿ and ·.", 2),
     plain("• stands between words, so you always know how wide a gap is.", 2),
     blank(),
     plain(

@@ -26,8 +26,9 @@ table solid(cut: Cut) -> Str {
   :full  => "█"
 }
 
+// None of these is blank, since that would pass worn stone off as smooth.
 table dotted(cut: Cut) -> Str {
-  :uncut => " "
+  :uncut => "·"
   :upper => "⠛"
   :lower => "⣤"
   :full  => "⣿"
@@ -106,7 +107,7 @@ fn chalk(edit frame: Frame, face: Stone, word: Word, reading: [Letter]) {
 
 fn chalked(spot: Spot, supposed: Cut) -> (Str, Style) {
   match spot {
-    :worn => (dotted(supposed), chalk_style)
+    :worn => (dotted(supposed), if supposed == :uncut { worn_style } else { chalk_style })
     :sound(seen) if seen == supposed => (solid(seen), cut_style)
     :sound(:uncut) => ("×", clash_style)
     :sound(seen) => (solid(seen), clash_style)

@@ -15,12 +15,12 @@ test "a stone shows its strokes, its wear and its stops" {
 
 test "a reading is dotted where it's supposed, and solid where it's seen" {
   expect forename_rows(of_sheet(filled_in(worn_mary(), ["mary", "", ""])))
-    == ["┃ █▄ ▄█ ⣤⠛⠛⣤ ⣿⠛⠛⣤ █ █ ┃", "┃ █ ▀ █ ⣿⠛⠛⣿ ⣿⠛⣿   █  ┃", "┃ ▀   ▀ ⠛  ⠛ ⠛  ⠛  ▀  ┃"]
+    == ["┃ █▄ ▄█ ⣤⠛⠛⣤·⣿⠛⠛⣤ █ █ ┃", "┃ █ ▀ █ ⣿⠛⠛⣿·⣿⠛⣿·  █  ┃", "┃ ▀   ▀ ⠛··⠛·⠛··⠛  ▀  ┃"]
 }
 
 test "a wrong reading hides no stroke, and stays inside its gap" {
   expect forename_rows(of_sheet(filled_in(worn_mary(), ["wwww", "", ""])))
-    == ["┃ █▄ ▄█ ⣿   ⣿ ⣿   █ █ ┃", "┃ █×▀×█ ⣿⣤⠛⣤⣿ ⣿⣤⠛××█××┃", "┃ ▀   ▀ ⠛   ⠛ ⠛   ×▀× ┃"]
+    == ["┃ █▄ ▄█ ⣿···⣿·⣿·· █ █ ┃", "┃ █×▀×█ ⣿⣤⠛⣤⣿·⣿⣤⠛××█××┃", "┃ ▀   ▀ ⠛···⠛·⠛·· ×▀× ┃"]
 }
 
 test "a worn foot still looks worn when it's read as an F" {

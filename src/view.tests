@@ -77,7 +77,7 @@ test "a window that's too small says so, and takes no readings" {
 
 test "the handbook opens at the selected gap's part, and takes readings too" {
   expect screen_after("\t").contains("Forenames")
-  expect screen_after("\tmary").contains("⣤⠛⠛⣤ ⣿⠛⠛⣤")
+  expect screen_after("\tmary").contains("⣤⠛⠛⣤·⣿⠛⠛⣤")
   expect screen_after("\tmary\r").contains("Descriptions")
   expect screen_after("\tmary{back_tab}") == screen_after("mary")
 }
