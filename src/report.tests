@@ -53,3 +53,10 @@ test "a long list of readings is cut short, and readings that clash are named" {
     .contains("allow 10, 11, 12, 13, 14, 15, 16, 17 and 82 others equally")
   expect text.contains("Each of 1740 and 59 is possible, but they can't all be right together.")
 }
+
+test "a year that adds up isn't said to disagree with the stone's other dates" {
+  // The stone has BORNE 1780 and AGED 58, but the workshop's years begin in 1839.
+  text = reported(["", "1838"], exercise.invent(4332, :light))
+  expect text.contains("0/4  1[838], line 5.")
+  expect not text.contains("1838 doesn't agree with the other dates.")
+}
