@@ -1,3 +1,4 @@
+import random
 import ./epitaph { Epitaph }
 import ./exercise
 import ./samples { companions, cut, erase, filled_in, mary, worn_mary }
@@ -55,4 +56,49 @@ test "every stone can be finished for full credit" (number: u32, wear: Wear) {
 
   done = Review.of(filled_in(made.worn, best.map(reading => reading[..])), made.companions)
   expect done.credit() == done.possible_credit() > 0
+}
+
+// The numbers that are written like this pattern, in which a ? is any digit.
+fn numbers_like(pattern: Str) -> List<Int> {
+  List.filled_by(10.pow(pattern.size), number => number).filter(number => {
+    digits = "{number}"
+    digits.size == pattern.size
+      and List
+        .filled_by(digits.size, at => at)
+        .all(at => pattern[at] == '?' or pattern[at] == digits[at])
+  })
+}
+
+// The years of death that add up with some year of birth and some age, given a pattern for each.
+fn deaths_that_add_up(patterns: [Text]) -> List<Int> {
+  births = Set.of(numbers_like(patterns[0]))
+  ages = numbers_like(patterns[2])
+  numbers_like(patterns[1]).filter(died => {
+    ages.any(age => births.has(died - age) or births.has(died - age - 1))
+  })
+}
+
+test "the reason that's given against a figure is true" {
+  // Mary's figures lose digits at random, and one figure's are filled with random ones.
+  var rng = random.new(each(0..200)), face = cut(mary), patterns = List<Text>()
+  guessed = rng.below(3)
+  for figure, digits in ["1721", "1780", "59"] {
+    var pattern = ""
+    for at, digit in digits.bytes {
+      if rng.chance(0.5) or at == digits.size - 1 {
+        erase(edit face, 9 + 2 * figure, 4 * at, 4 * at + 4)
+        pattern.add(if figure == guessed { "{rng.below(10)}" } else { "?" })
+      } else {
+        pattern.push_char(Char(digit))
+      }
+    }
+
+    patterns.push(pattern)
+  }
+
+  var readings = ["", "", ""]
+  readings[guessed] = patterns[guessed]
+  fault = reviewed(readings.map(reading => reading[..]), face).findings[guessed].fault
+  deaths = deaths_that_add_up(patterns)
+  if fault == :sense(:against_dates) { expect deaths.is_empty() }
 }
