@@ -1,4 +1,5 @@
 // Works out which readings the evidence supports. It's given only what the learner can see.
+import arrays
 import ./hand { Hand }
 import ./handbook { Part, age_position, death_year_position }
 import ./letters { Letter, carved }
@@ -12,8 +13,9 @@ pub type Account = List<List<Letter>>
 // For each part, every account that fits the marks, the handbook and the workshop together.
 pub data Evidence { workshop: Workshop, accounts: Map<Part, List<Account>> }
 
-// No gap for an age is wide enough for three digits.
+// No gap for an age is wide enough for three digits, and none for a year is for five.
 pub const greatest_age = 99
+const greatest_year = 9999
 
 // Each word of the account fits its own space.
 pub spec fn fits_spaces(account: [[Letter]], spaces: [stone.Word], worn: Stone) -> Bool {
@@ -112,7 +114,7 @@ pub fn Evidence.allows_together(self, part: Part, readings: [(Size, List<Letter>
 pub type Basis = stock | shared_phrase(Text) | arithmetic(first_year: Int, last_year: Int)
 
 pub fn Evidence.basis(self, part: Part, position: Size) -> Basis {
-  if part == :dates and position % 2 == 1 {
+  if handbook.is_figure(part, position) {
     :arithmetic(@workshop.first_year, @workshop.last_year)
   } else if @workshop.shared.get(part) is some(shared) {
     :shared_phrase(shared.join(" "))
@@ -127,12 +129,20 @@ pub type Objection =
   | against_habits
   | against_companions
   | against_rest_of_line
+  | not_a_figure
   | against_dates
+  | against_working_years
 
-pub fn Evidence.objection(self, part: Part, reading: [Letter]) -> Objection {
+pub fn Evidence.objection(
+  self,
+  part: Part,
+  position: Size,
+  reading: [Letter],
+  worn: Stone,
+) -> Objection {
   word = letters.to_text(reading)
-  if part == :dates and word.to_int() is not none {
-    :against_dates
+  if handbook.is_figure(part, position) {
+    objection_to_figure(word, position, worn)
   } else if not is_stock_word(word, part, hand.all) {
     :not_in_handbook
   } else if not is_stock_word(word, part, @workshop.hands) {
@@ -142,6 +152,29 @@ pub fn Evidence.objection(self, part: Part, reading: [Letter]) -> Objection {
   } else {
     :against_rest_of_line
   }
+}
+
+// If the dates can add up with this figure, only the workshop's years can have ruled it out.
+fn objection_to_figure(word: Str, position: Size, worn: Stone) -> Objection {
+  figure = word.to_int() else return :not_a_figure
+  if word.starts_with("0") { return :not_a_figure }
+
+  spaces = worn.words_of(:dates)
+  [births, deaths, ages] = arrays.map(handbook.figure_positions, at => {
+    Set.of(
+      if at == position {
+        [figure]
+      } else {
+        numbers_that_fit(0, greatest_year, worn.traces(spaces[at]))
+      }
+    )
+  })
+
+  adds_up = deaths.any(died => {
+    ages.any(age => handbook.possible_lives(died, age).any(life => births.has(life.born)))
+  })
+
+  if adds_up { :against_working_years } else { :against_dates }
 }
 
 fn is_stock_word(word: Str, part: Part, hands: [Hand]) -> Bool {

@@ -56,7 +56,7 @@ test "the rest of a phrase narrows its lost word" {
 
 test "a phrase that all of the other stones share is expected here" {
   expect readings_of(without([rest, rest + 1, rest + 2]), :closing, 2) == "PEACE"
-  expect weigh(cut(mary), companions()).objection(:closing, letters.of_text("HOPE"))
+  expect weigh(cut(mary), companions()).objection(:closing, 2, letters.of_text("HOPE"), cut(mary))
     == :against_companions
 }
 
@@ -88,11 +88,13 @@ test "the basis names what narrows a word" {
 }
 
 test "an objection names what's against a reading" {
-  found = weigh(without([forename, town, age]), companions())
-  expect found.objection(:forename, letters.of_text("MAUD")) == :not_in_handbook
-  expect found.objection(:forename, letters.of_text("RVTH")) == :against_habits
-  expect found.objection(:description, letters.of_text("DEAR")) == :against_rest_of_line
-  expect found.objection(:dates, letters.of_text("12")) == :against_dates
+  face = without([forename, town, age])
+  found = weigh(face, companions())
+  expect found.objection(:forename, 0, letters.of_text("MAUD"), face) == :not_in_handbook
+  expect found.objection(:forename, 0, letters.of_text("RVTH"), face) == :against_habits
+  expect found.objection(:description, 2, letters.of_text("DEAR"), face) == :against_rest_of_line
+  expect found.objection(:dates, 5, letters.of_text("12"), face) == :against_dates
+  expect found.objection(:dates, 5, letters.of_text(each("5E", "09")), face) == :not_a_figure
 }
 
 test "what the carver cut is always supported, and all that's supported fits" (

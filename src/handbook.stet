@@ -74,6 +74,12 @@ pub fn possible_lives(died: Int, age: Int) -> [Life; 2] {
 
 pub fn Life.phrase(self) -> Text { "BORN {@born} DIED {@died} AGED {@age}" }
 
-// Where two of the figures come among the words of that phrase.
+// Where the figures come among the words of that phrase.
+const birth_year_position = 1
 pub const death_year_position = 3
 pub const age_position = 5
+pub const figure_positions = [birth_year_position, death_year_position, age_position]
+
+pub fn is_figure(part: Part, position: Size) -> Bool {
+  part == :dates and figure_positions.has(position)
+}

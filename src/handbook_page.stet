@@ -59,6 +59,7 @@ fn rules(part: Part) -> List<Paragraph> {
       plain(
         "A workshop's stones have years of death no more than {handbook.working_years} years apart."
       ),
+      plain("No year or age begins with a 0."),
     ]
   } else {
     []

@@ -119,7 +119,9 @@ fn explain(objection: Objection, reading: Str) -> Text {
     :against_habits => "This carver wouldn't have spelled it {reading}."
     :against_companions => "{reading} goes against the other stones."
     :against_rest_of_line => "No stock phrase with {reading} there fits the whole line."
+    :not_a_figure => "No year or age is written as {reading}."
     :against_dates => "{reading} doesn't agree with the other dates."
+    :against_working_years => "With {reading} the dates can add up, but the death is too far from those on the other stones."
   }
 }
 

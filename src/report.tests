@@ -58,5 +58,6 @@ test "a year that adds up isn't said to disagree with the stone's other dates" {
   // The stone has BORNE 1780 and AGED 58, but the workshop's years begin in 1839.
   text = reported(["", "1838"], exercise.invent(4332, :light))
   expect text.contains("0/4  1[838], line 5.")
+  expect text.contains("With 1838 the dates can add up, but the death is too far from those")
   expect not text.contains("1838 doesn't agree with the other dates.")
 }

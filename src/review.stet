@@ -83,7 +83,7 @@ fn examine(gap: Gap, notes: Sheet, found: Evidence) -> Finding {
   fault: Fault? = if notes.misfit(gap) is some(misfit) {
     :marks(misfit)
   } else if verdict is :unsupported {
-    :sense(found.objection(gap.word.part, gap.answer.reading))
+    :sense(found.objection(gap.word.part, position, gap.answer.reading, notes.worn))
   } else {
     none
   }

@@ -60,13 +60,13 @@ test "every stone can be finished for full credit" (number: u32, wear: Wear) {
 
 // The numbers that are written like this pattern, in which a ? is any digit.
 fn numbers_like(pattern: Str) -> List<Int> {
-  List.filled_by(10.pow(pattern.size), number => number).filter(number => {
-    digits = "{number}"
-    digits.size == pattern.size
-      and List
-        .filled_by(digits.size, at => at)
-        .all(at => pattern[at] == '?' or pattern[at] == digits[at])
-  })
+  var numbers: List<Int> = [0]
+  for sign in pattern.bytes {
+    digits = List.filled_by(10, digit => digit).filter(digit => sign == '?' or digit == sign - '0')
+    numbers = numbers.flat_map(number => digits.map(digit => 10 * number + digit))
+  }
+
+  numbers.filter(number => "{number}".size == pattern.size)
 }
 
 // The years of death that add up with some year of birth and some age, given a pattern for each.
@@ -79,6 +79,8 @@ fn deaths_that_add_up(patterns: [Text]) -> List<Int> {
 }
 
 test "the reason that's given against a figure is true" {
+  set_time_limit(120s)
+
   // Mary's figures lose digits at random, and one figure's are filled with random ones.
   var rng = random.new(each(0..200)), face = cut(mary), patterns = List<Text>()
   guessed = rng.below(3)
@@ -100,5 +102,15 @@ test "the reason that's given against a figure is true" {
   readings[guessed] = patterns[guessed]
   fault = reviewed(readings.map(reading => reading[..]), face).findings[guessed].fault
   deaths = deaths_that_add_up(patterns)
-  if fault == :sense(:against_dates) { expect deaths.is_empty() }
+  expected: Fault? = if patterns[guessed].starts_with("0") {
+    :sense(:not_a_figure)
+  } else if deaths.is_empty() {
+    :sense(:against_dates)
+  } else if deaths.any(died => 1760 <= died <= 1800) {
+    none
+  } else {
+    :sense(:against_working_years)
+  }
+
+  expect fault == expected
 }
