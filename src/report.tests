@@ -61,3 +61,14 @@ test "a year that adds up isn't said to disagree with the stone's other dates" {
   expect text.contains("With 1838 the dates can add up, but the death is too far from those")
   expect not text.contains("1838 doesn't agree with the other dates.")
 }
+
+test "two names that need opposite habits are pointed out" {
+  // No stone shows whether this carver cuts I for J, but it's always or never.
+  text = reported(["", "", "jane?", "ioyce?"], exercise.invent(837, :light))
+  expect text.contains("Each of JANE and IOYCE is possible, but")
+}
+
+test "a sound restoration isn't named in a clash" {
+  readings = ["alice", "mourned", "1764?", "died", "1842", "aged", "57?"]
+  expect reported(readings, exercise.invent(21, :heavy)).contains("Each of 1764 and 57 is possible")
+}
