@@ -114,3 +114,49 @@ test "the reason that's given against a figure is true" {
 
   expect fault == expected
 }
+
+// Whether some carver could have cut all of these readings. It cuts them into their gaps, and
+// weighs the stone afresh.
+fn could_be_cut(findings: [Finding], worn: Stone, text: Epitaph, others: [Stone]) -> Bool {
+  var wording = text.wording(samples.plain_hand), mended = copy worn
+  for finding in findings {
+    wording[finding.gap.index].text = letters.to_text(finding.gap.answer.reading)
+    mended.spare(finding.gap.word, stone.carve(wording))
+  }
+
+  not evidence.weigh(mended, others).workshop.hands.is_empty()
+}
+
+test "a clash is named whenever there is one, and with no reading that it doesn't need" {
+  set_time_limit(120s)
+
+  text = Epitaph { ..mary, forename: "JANE", description: "A DEAR FRIEND", closing: "GOD IS LOVE" }
+
+  // These stones share no phrase, and have no J, no U and no name with a short form.
+  others = [
+    cut(mary),
+    cut(Epitaph { ..text, forename: "ANN", opening: "HERE LIES", surname: "WEBB" }),
+  ]
+  var rng = random.new(each(0..60)), worn = cut(text)
+  for index, word in copy worn.words {
+    if word.part == :forename or rng.chance(0.5) { erase(edit worn, index) }
+  }
+
+  choices = Review.of(Sheet.new(worn), others).findings.map(finding => {
+    letters.to_text(finding.supported[rng.below(finding.supported.size)])
+  })
+
+  done = Review.of(filled_in(worn, choices.map(reading => reading[..])), others)
+  for clash in done.clashes {
+    named = done.findings.filter(finding => clash.has(finding.gap.answer.reading))
+    expect not could_be_cut(named, worn, text, others)
+    for left_out in named {
+      expect could_be_cut(named.filter(finding => finding != left_out), worn, text, others)
+    }
+  }
+
+  rest = done.findings.filter(
+    finding => not done.clashes.any(clash => clash.has(finding.gap.answer.reading))
+  )
+  expect could_be_cut(rest, worn, text, others)
+}
