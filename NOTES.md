@@ -31,8 +31,9 @@
 - A carver keeps each habit always or never. The worn stone is evidence of habits too, and a habit
   that no stone shows either way leaves both spellings supported.
 - The handbook opens at the selected gap's part. The letters and all of the other parts follow it.
-- Each gap is judged by the stone, and not by the learner's other readings. Supported readings in
-  one phrase, or among the dates, that can't all be right keep their credit, and the review says so.
+- Each gap is judged by the stone, and not by the learner's other readings. Supported readings that
+  can't all be right, because they'd mix phrases, habits or dates, keep their credit. The review
+  names just those that clash, and none of them twice.
 - While typing, the learner is told only whether a reading fits. Enter won't go on from one that
   doesn't, but the arrows will. If it's handed in, it earns nothing and is transcribed as `[---]`.
 - A reading stops taking letters once it's wider than the stone.

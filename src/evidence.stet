@@ -10,8 +10,12 @@ import ./workshop { Workshop }
 // The words of one part of the inscription, as they might have been cut.
 pub type Account = List<List<Letter>>
 
-// For each part, every account that fits the marks, the handbook and the workshop together.
-pub data Evidence { workshop: Workshop, accounts: Map<Part, List<Account>> }
+// For each part, every account that one carver could have cut.
+type Accounts = Map<Part, List<Account>>
+
+// For each of the workshop's hands, the accounts that fit the marks, the handbook and the workshop
+// together.
+pub data Evidence { workshop: Workshop, by_hand: List<Accounts> }
 
 // No gap for an age is wide enough for three digits, and none for a year is for five.
 pub const greatest_age = 99
@@ -24,8 +28,12 @@ pub spec fn fits_spaces(account: [[Letter]], spaces: [stone.Word], worn: Stone) 
 }
 
 pub spec fn Evidence.fits(self, worn: Stone) -> Bool {
-  every part, accounts in @accounts {
-    every account in accounts { fits_spaces(account, worn.words_of(part), worn) }
+  every accounts in @by_hand { all_fit(accounts, worn) }
+}
+
+spec fn all_fit(accounts: Accounts, worn: Stone) -> Bool {
+  every part, of_part in accounts {
+    every account in of_part { fits_spaces(account, worn.words_of(part), worn) }
   }
 }
 
@@ -39,14 +47,14 @@ pub fn weigh(worn: Stone, companions: [Stone]) -> Evidence {
     Part.all.all(part => not accounts_in_hand(carver, part, worn, known).is_empty())
   })
 
-  accounts = Map.of(Part.all, part => (part, accounts_of(part, worn, known)))
-  Evidence { workshop: known, accounts }
+  by_hand = known.hands.map(carver => accounts_of(carver, worn, known))
+  Evidence { workshop: known, by_hand }
 }
 
-fn accounts_of(part: Part, worn: Stone, known: Workshop) -> List<Account> {
-  claim every account in result { fits_spaces(account, worn.words_of(part), worn) }
+fn accounts_of(carver: Hand, worn: Stone, known: Workshop) -> Accounts {
+  claim all_fit(result, worn)
 
-  distinct(known.hands.flat_map(carver => accounts_in_hand(carver, part, worn, known)))
+  Map.of(Part.all, part => (part, accounts_in_hand(carver, part, worn, known)))
 }
 
 fn distinct<T: Key + Copy>(items: [T]) -> List<T> { Set.of(items).keys() }
@@ -95,19 +103,44 @@ fn numbers_that_fit(least: Int, greatest: Int, traces: [marks.Trace]) -> List<In
 pub fn Evidence.readings(self, part: Part, position: Size) -> List<List<Letter>> {
   // The credit depends on how many there are, so none may be missed or counted twice.
   claim every reading: List<Letter> {
-    result.has(reading) == any account in @accounts[part] { account[position] == reading }
+    result.has(reading) == any accounts in @by_hand {
+      any account in accounts[part] { account[position] == reading }
+    }
   }
 
   claim result.all_distinct(reading => reading)
 
-  distinct(@accounts[part].map(account => account[position])).sorted()
+  distinct(@by_hand.flat_map(accounts => accounts[part].map(account => account[position]))).sorted()
 }
 
-// Whether one account has all of these readings, each at its position.
-pub fn Evidence.allows_together(self, part: Part, readings: [(Size, List<Letter>)]) -> Bool {
-  @accounts[part].any(
-    account => readings.all(((position, reading)) => account[position] == reading)
-  )
+// A reading of the word at this position in a part.
+pub data Proposal { part: Part, position: Size, reading: List<Letter> }
+
+// Whether one carver could have cut all of these, on one stone.
+pub fn Evidence.allows_together(self, proposals: [Proposal]) -> Bool {
+  @by_hand.any(accounts => Part.all.all(part => {
+    in_part = proposals.filter(proposal => proposal.part == part)
+    accounts[part].any(account => in_part.all(word => account[word.position] == word.reading))
+  }))
+}
+
+// Separate sets of these that can't all be right. Each set could be, without any one of its own.
+pub fn Evidence.clashes(self, take proposals: List<Proposal>) -> List<List<Proposal>> {
+  require @allows_together([])
+
+  var clashes = List<List<Proposal>>()
+  while not @allows_together(proposals) {
+    var clash = copy proposals
+    for spared in proposals {
+      without = clash.filter(proposal => proposal != spared)
+      if not @allows_together(without) { clash = without }
+    }
+
+    proposals.retain(proposal => not clash.has(proposal))
+    clashes.push(clash)
+  }
+
+  clashes
 }
 
 // What narrows a word's readings, besides the marks.

@@ -73,11 +73,10 @@ test "with every figure lost, only the workshop's years are left" {
 
 test "readings can be supported one by one, and not together" {
   found = weigh(without([born, age]), companions())
-  expect found.allows_together(:dates, [(1, letters.of_text("1740")), (5, letters.of_text("40"))])
-  expect not found.allows_together(:dates, [
-    (1, letters.of_text("1740")),
-    (5, letters.of_text("59")),
-  ])
+  birth = Proposal { part: :dates, position: 1, reading: letters.of_text("1740") }
+  forty = Proposal { part: :dates, position: 5, reading: letters.of_text("40") }
+  expect found.allows_together([birth, forty])
+  expect not found.allows_together([birth, Proposal { ..forty, reading: letters.of_text("59") }])
 }
 
 test "the basis names what narrows a word" {

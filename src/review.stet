@@ -1,7 +1,6 @@
 // Sets a finished sheet against the evidence.
 import ./credit { Verdict }
-import ./evidence { Basis, Evidence, Objection }
-import ./handbook { Part }
+import ./evidence { Basis, Evidence, Objection, Proposal }
 import ./letters { Letter, carved }
 import ./marks { Misfit, could_become }
 import ./sheet { Gap, Sheet }
@@ -52,10 +51,7 @@ pub fn Review.of(notes: Sheet, companions: [Stone]) -> Review {
 
   found = evidence.weigh(notes.worn, companions)
   findings = notes.gaps.map(gap => examine(gap, notes, found))
-  Review {
-    findings,
-    clashes: Part.all.filter_map(part => clash_in(part, findings, notes.worn, found)),
-  }
+  Review { findings, clashes: clashes_among(findings, notes.worn, found) }
 }
 
 pub fn Review.credit(self) -> Int { @findings.sum(finding => finding.verdict.credit) }
@@ -98,11 +94,14 @@ fn examine(gap: Gap, notes: Sheet, found: Evidence) -> Finding {
   }
 }
 
-fn clash_in(part: Part, findings: [Finding], worn: Stone, found: Evidence) -> List<List<Letter>>? {
-  readings = findings
-    .filter(
-      finding => finding.gap.word.part == part and finding.supported.has(finding.gap.answer.reading)
-    )
-    .map(finding => (position_of(finding.gap.index, worn), finding.gap.answer.reading))
-  if found.allows_together(part, readings) { none } else { readings.map(((_, reading)) => reading) }
+fn clashes_among(findings: [Finding], worn: Stone, found: Evidence) -> List<List<List<Letter>>> {
+  proposals = findings
+    .filter(finding => finding.supported.has(finding.gap.answer.reading))
+    .map(finding => Proposal {
+      part: finding.gap.word.part,
+      position: position_of(finding.gap.index, worn),
+      reading: finding.gap.answer.reading,
+    })
+
+  found.clashes(proposals).map(clash => clash.map(proposal => proposal.reading))
 }
