@@ -48,6 +48,11 @@ test "the screen says how a reading stands against the marks as it's typed" {
   expect screen_after("l").contains("It leaves out a stroke that survives.")
 }
 
+test "Backspace erases a letter, whichever of its two codes the terminal sends" {
+  to_page = each("", "\t")
+  expect screen_after(to_page + "mary" + each("\x7f", "\x08")) == screen_after(to_page + "mar")
+}
+
 test "Enter goes on only from a reading that fits, or from an open gap" {
   expect screen_after("mary\r").contains("Gap 2 of 3")
   expect screen_after("\r").contains("Gap 2 of 3")
