@@ -132,7 +132,12 @@ fn entry(edit state: App) {
   if ui.is_pressed(:left) { state.move_gap(-1) }
   if ui.is_pressed(:right) { state.move_gap(1) }
   if ui.is_pressed(:enter) { state.accept_reading() }
-  if ui.is_pressed(:backspace) { state.amend((edit notes) => notes.erase_letter()) }
+
+  // Some terminals send Backspace as Ctrl-H.
+  if ui.is_pressed(:backspace) or ui.is_pressed(:char('h'), mods: :ctrl) {
+    state.amend((edit notes) => notes.erase_letter())
+  }
+
   if ui.is_pressed(:delete) { state.amend((edit notes) => notes.clear()) }
   if ui.is_pressed(:char('?')) { state.amend((edit notes) => notes.toggle_doubt()) }
   ui.on_event(event => {
