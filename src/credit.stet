@@ -77,6 +77,13 @@ pub fn judge(answer: Answer, traces: [Trace], supported: [List<Letter>]) -> Verd
     result.outran_evidence and result.credit < full_credit
   }
 
+  // Every guess is marked as outrunning the evidence, and nothing else is.
+  claim result.outran_evidence
+    == (not answer.reading.is_empty()
+      and (not could_become(carved(answer.reading), traces)
+        or not supported.has(answer.reading)
+        or supported.size > if answer.is_doubtful { 3 } else { 1 }))
+
   choice: Choice = if supported.size <= 1 {
     :one
   } else if supported.size <= most_worth_naming {

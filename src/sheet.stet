@@ -1,6 +1,6 @@
 // The learner's recording sheet: a worn stone, and what's been typed for each of its gaps.
-import ./letters { Letter }
-import ./marks { Misfit, Trace }
+import ./letters { Letter, carved }
+import ./marks { Misfit, Trace, could_become }
 import ./settling
 import ./stone { Stone, Word }
 import ./transcript { Answer }
@@ -42,6 +42,9 @@ pub fn Sheet.traces(self, gap: Gap) -> [Trace] { @worn.traces(gap.word) }
 
 // Why the gap's reading doesn't fit. It's none if it does, or if the gap is left open.
 pub fn Sheet.misfit(self, gap: Gap) -> Misfit? {
+  claim (result is none)
+    == (gap.answer.reading.is_empty() or could_become(carved(gap.answer.reading), @traces(gap)))
+
   if gap.answer.reading.is_empty() { none } else { marks.misfit(gap.answer.reading, @traces(gap)) }
 }
 
