@@ -9,6 +9,14 @@
   than another.
 - **Can one gap hold several words?** No. The stops between words are drilled deep and always
   survive, so each gap is one word of a known width.
+- **Should readings that contradict each other lose credit?** They don't: on stone 837, JANE(?)
+  IOYCE(?) earns full credit, and the review points out the clash. Taking credit away would mean
+  that two equally supported readings of one gap could earn different amounts.
+- **Can part of a word be restored?** No. If the evidence gives a year's first three digits and
+  allows any last one, full credit goes to leaving the whole gap open. The alternative is a key for
+  an unknown letter.
+- **Should work be kept?** It isn't. Ctrl-C drops the sheet in hand without asking, closing the
+  terminal loses the reviews, and they can't be redirected to a file. The alternative is to save them.
 
 ## Rules that must always hold
 1. My reading is said to fit exactly when it keeps every surviving stroke, cuts no smooth stone and
@@ -19,6 +27,8 @@
 5. A guess that the evidence doesn't support never earns as much as leaving the gap open.
 6. Every stone is fair: what the carver cut fits and is supported, the other stones can be read in
    full, and I can earn full credit from what's on the screen.
+7. What I suppose never looks like what I can see. Chalk hides no stroke, and worn stone never looks
+   smooth under it, even without colour.
 
 ## Other rules
 - A word is a gap if the marks leave any letter of it unsettled, however obvious the word is.
@@ -36,7 +46,8 @@
   names just those that clash, and none of them twice.
 - While typing, the learner is told only whether a reading fits. Enter won't go on from one that
   doesn't, but the arrows will. If it's handed in, it earns nothing and is transcribed as `[---]`.
-- A reading stops taking letters once it's wider than the stone.
+- A reading stops taking letters once it's wider than the stone. Text that the terminal sends as a
+  paste is ignored.
 - A sheet can't be changed once it's handed in. The review then says what the carver cut.
 - The next stone has the next number. Three quarters of the credit or more makes it one grade more
   worn. A number and a wear always give the same stones.

@@ -44,10 +44,11 @@ isn't supported earns nothing. Otherwise a gap earns up to 4, whichever reading 
 
 ## What's proved
 
-These hold for every input, of calls that return. Nothing proves that a call can't panic.
+These hold for every input, of calls that return. Nothing proves that a call can't panic. The proofs
+take as given the shapes of the letters, and which marks belong to each word.
 
 - **Fitting.** A reading is found to fit exactly when its letters fill the gap and match every
-  unworn cell. The proof takes the shapes of the letters as given.
+  unworn cell.
 - **Gaps.** A letter is settled exactly when a stroke of it survives and every string of letters and
   digits that fits has it in that place. A new sheet has a gap for each word with a letter that isn't
   settled, and for no other. A word that isn't a gap is read as it was cut.
@@ -57,8 +58,10 @@ These hold for every input, of calls that return. Nothing proves that a call can
 - **Credit,** as far as each gap's verdict in the review. It's exactly what the table above gives,
   for the gap's list of supported readings. That list depends on the stones and on nobody's answers,
   and has no reading twice and none that doesn't fit. So equally supported readings earn the same, a
-  misfit earns nothing, and an unsupported guess earns less than an open gap. Stating one of several
-  is always marked as outrunning the evidence. Which readings are on the list is only tested.
+  misfit earns nothing, and an unsupported guess earns less than an open gap. Which readings are on
+  the list is only tested.
+- **Guesses.** A reading is marked as outrunning the evidence exactly when it doesn't fit, isn't on
+  that list, is stated as a fact though it has a rival, or is one of more than three.
 - **Invented epitaphs** keep the handbook's promises: the wording is from its stock, the dates add up,
   the deaths are at most 30 years apart, and an opening, surname, description or closing that the
   three other stones share is on the worn one. Spelling and carving them is only tested.
@@ -77,10 +80,14 @@ What's said of gaps and open words supposes that some string fits the marks, as 
   phrase is carved in every hand.
 - **That the screen shows enough.** On 25 stones, that model turns the pages, scrolls the handbook,
   types its answers and earns full credit.
+- **The review's reasons.** The reason against a figure is compared with plain sums. Readings that
+  are said to clash are cut into the stone, to see that they do and that the others don't.
+- That chalking a reading never changes what looks cut, smooth or worn.
 - Joining the words into the transcript's lines, adding up the credit, and showing and printing both.
 - The shapes of the letters, the keys, the rest of the screen and the wording of the review.
 
 ## What's checked at run time
 
 That a stone has a gap, that its lines fit its width, and that the other stones are legible. So are
-indexes and arithmetic that aren't proved. If one of those fails, the program panics.
+indexes and arithmetic that aren't proved. If one of those fails at the start, the program stops.
+After that, it shows an error, and the key that led to it has no effect.
