@@ -1,5 +1,4 @@
 // Works out which readings the evidence supports. It's given only what the learner can see.
-import arrays
 import ./hand { Hand }
 import ./handbook { Part, age_position, death_year_position }
 import ./letters { Letter, carved }
@@ -193,7 +192,7 @@ fn objection_to_figure(word: Str, position: Size, worn: Stone) -> Objection {
   if word.starts_with("0") { return :not_a_figure }
 
   spaces = worn.words_of(:dates)
-  [births, deaths, ages] = arrays.map(handbook.figure_positions, at => {
+  [births, deaths, ages] = handbook.figure_positions.map(at => {
     Set.of(
       if at == position {
         [figure]
@@ -201,7 +200,7 @@ fn objection_to_figure(word: Str, position: Size, worn: Stone) -> Objection {
         numbers_that_fit(0, greatest_year, worn.traces(spaces[at]))
       }
     )
-  })
+  }) else panic("the dates don't have three figures")
 
   adds_up = deaths.any(died => {
     ages.any(age => handbook.possible_lives(died, age).any(life => births.has(life.born)))
