@@ -1,37 +1,27 @@
 # Notes
 
 ## Open questions about the spec
-- **Is smooth stone evidence?** The spec says that a reading fits *only if* it keeps every surviving
-  stroke and fills the space. I added a third condition: it may not need a cut where the surface is
-  unworn and blank. Without that, a perfect F could be an E, and would have to be bracketed.
-- **What makes two readings equally supported?** I took it to mean that the marks, the handbook and
-  the workshop's other stones allow both, or that they allow neither. No name counts as likelier
-  than another.
-- **Can one gap hold several words?** No. The stops between words are drilled deep and always
-  survive, so each gap is one word of a known width.
-- **Should readings that contradict each other lose credit?** They don't: on stone 837, JANE(?)
-  IOYCE(?) earns full credit, and the review points out the clash. Taking credit away would mean
-  that two equally supported readings of one gap could earn different amounts.
-- **Can part of a word be restored?** No. If the evidence gives a year's first three digits and
-  allows any last one, full credit goes to leaving the whole gap open. The alternative is a key for
-  an unknown letter.
-- **Should work be kept?** It isn't. Ctrl-C drops the sheet in hand without asking, closing the
-  terminal loses the reviews, and they can't be redirected to a file. The alternative is to save them.
+- **Should a lost name that's all dots count as a guess?** It does: on stone 130, moderate, `...`
+  matches ANN, and earns 1 or 2 like any other match. It names nobody, but does claim a number of
+  letters. The alternative is to credit it as an open gap.
 
 ## Rules that must always hold
-1. My reading is said to fit exactly when it keeps every surviving stroke, cuts no smooth stone and
-   fills the gap.
+1. My whole reading is said to fit exactly when it keeps every surviving stroke, cuts no smooth stone
+   and fills the gap. A partial one is said to fit exactly when it has a filling.
 2. A reading that doesn't fit never gets into my transcript, and never earns credit.
 3. A letter that the surviving marks can't settle is always in brackets, however sure I am of it.
-4. Equally supported readings earn equal credit. Happening on what the carver cut earns no more.
-5. A guess that the evidence doesn't support never earns as much as leaving the gap open.
-6. Every stone is fair: what the carver cut fits and is supported, the other stones can be read in
-   full, and I can earn full credit from what's on the screen.
+   A dot never gets one out of them, and never hides a letter that the marks settle.
+4. Equally supported readings earn equal credit. What the carver really cut never affects credit.
+5. A guess that outruns the evidence, whole or partial, earns less than leaving the gap open.
+6. Every stone is fair: what the carver cut fits and is supported, and the other stones can be read
+   in full. Every gap has an answer that earns 4, and I can work it out from the screen.
 7. What I suppose never looks like what I can see. Chalk hides no stroke, and worn stone never looks
    smooth under it, even without colour.
 
 ## Other rules
-- A word is a gap if the marks leave any letter of it unsettled, however obvious the word is.
+- A word is a gap if the marks leave any letter of it unsettled, however obvious the word is. The stops
+  between words always survive, so a gap is one word of a known width.
+- Support is all or nothing. No name counts as likelier than another.
 - Any string of letters and digits is a rival when settling a letter. So an E that has lost its foot
   is bracketed, since it could be an F. So is a letter with no stroke left, even if only it has room.
 - A letter's width, and so a gap's, includes the blank column after it.
@@ -44,10 +34,18 @@
 - Each gap is judged by the stone, and not by the learner's other readings. Supported readings that
   can't all be right, because they'd mix phrases, habits or dates, keep their credit. The review
   names just those that clash, and none of them twice.
+- Supported readings are compared letter by letter from the left, whatever the letters' widths. If
+  they differ in their number of letters, no partial reading matches them all.
+- A reading restores a letter if a letter that's typed in it goes in brackets. So `17[.]4` restores
+  none, and the review doesn't offer it. Nor does it offer a reading that the learner gave with a query.
+- Smooth stone isn't a stroke, so a name can be lost though some of its surface is sound. Guesses at
+  lost names take part in clashes, and a partial one is told of a name that it excludes.
+- The letters before a reading's first dot are always chalked. A later one is chalked if all fillings
+  put it in one place, so none is if the reading doesn't fit. Nothing is chalked for a dot.
 - While typing, the learner is told only whether a reading fits. Enter won't go on from one that
   doesn't, but the arrows will. If it's handed in, it earns nothing and is transcribed as `[---]`.
-- A reading stops taking letters once it's wider than the stone. Text that the terminal sends as a
-  paste is ignored.
+- A reading stops taking letters once it's wider than the stone, with each dot as narrow as an I. Text
+  that the terminal sends as a paste is ignored.
 - A sheet can't be changed once it's handed in. The review then says what the carver cut.
 - The next stone has the next number. Three quarters of the credit or more makes it one grade more
   worn. A number and a wear always give the same stones.
