@@ -3,6 +3,11 @@
 
 pub type Letter = u8 where 'A' <= it <= 'Z' or '0' <= it <= '9'
 
+// What a reading is typed in. A dot stands for one unknown letter, and makes the reading partial.
+pub type Sign = u8 where 'A' <= it <= 'Z' or '0' <= it <= '9' or it == '.'
+
+pub const dot: Sign = '.'
+
 pub const band_count = 3
 
 // What's cut in one cell of the terminal, which holds two dots.

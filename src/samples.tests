@@ -3,7 +3,7 @@ import ./epitaph { Epitaph }
 import ./exercise { Exercise }
 import ./hand { Hand }
 import ./handbook { Life }
-import ./letters
+import ./letters { Sign }
 import ./marks { Trace }
 import ./sheet { Sheet }
 import ./stone { Stone }
@@ -23,6 +23,10 @@ pub fn worn(word: Str, wear: Str) -> List<Trace> {
 
 pub fn lost(word: Str) -> List<Trace> {
   worn(word, "#".repeat(letters.width(letters.of_text(word))))
+}
+
+pub fn signs(reading: Str) -> List<Sign> {
+  reading.bytes.map(byte => Sign.of(byte) else panic("{reading} can't be typed"))
 }
 
 pub const mary = Epitaph {

@@ -1,0 +1,79 @@
+// How a reading that may have dots can lie on the stone. Letters differ in width, so a dot can
+// leave the places of the letters after it open.
+import ./letters { Letter, Sign, alphabet, carved, dot, shape }
+import ./marks { Trace, could_become }
+import ./settling { Placed, marks_settle }
+
+// The column at which the letter with this index begins.
+pub spec fn start_of(word: [Letter], at: Int) -> Int {
+  if 0 <= at <= word.size { carved(word[..at]).size } else { 0 }
+}
+
+pub spec fn is_settled_at(word: [Letter], at: Int, traces: [Trace]) -> Bool {
+  0 <= at < word.size
+    and start_of(word, at) <= 1 << 56
+    and marks_settle(Placed { letter: word[at], start: start_of(word, at) }, traces)
+}
+
+// The word fits, and is the reading with an unsettled letter in place of each dot.
+pub spec fn is_filling(word: [Letter], reading: [Sign], traces: [Trace]) -> Bool {
+  word.size == reading.size and could_become(carved(word), traces) and every at in 0..word.size {
+    if reading[at] == dot { not is_settled_at(word, at, traces) } else { word[at] == reading[at] }
+  }
+}
+
+pub spec fn has_filling(reading: [Sign], traces: [Trace]) -> Bool {
+  any word: [Letter] { is_filling(word, reading, traces) }
+}
+
+pub fn fits(reading: [Sign], traces: [Trace]) -> Bool {
+  claim result == has_filling(reading, traces)
+
+  ends(reading, 0, traces, settling.settled_letters(traces)).has(traces.size)
+}
+
+// For each sign, the columns at which the fillings begin it.
+pub fn starts(reading: [Sign], traces: [Trace]) -> List<List<Size>> {
+  claim result.size == reading.size
+  claim every at in 0..reading.size {
+    every start: Size {
+      result[at].has(start) == any word: [Letter] {
+        is_filling(word, reading, traces) and start_of(word, at) == start
+      }
+    }
+  }
+
+  settled = settling.settled_letters(traces)
+  List.filled_by(reading.size, at => {
+    ends(reading[..at], 0, traces, settled)
+      .filter(start => ends(reading[at..], start, traces, settled).has(traces.size))
+  })
+}
+
+// The columns at which these signs can end, if they begin at `start` and no dot stands for a barred
+// letter. There can be billions of fillings, so this follows just the columns that they reach.
+fn ends(signs: [Sign], start: Size, traces: [Trace], barred: [Placed]) -> List<Size> {
+  var reached: List<Size> = [start]
+  for sign in signs { reached = advance(reached, sign, traces, barred) }
+  reached
+}
+
+// The columns that one more sign can reach from these, each listed once.
+fn advance(reached: [Size], sign: Sign, traces: [Trace], barred: [Placed]) -> List<Size> {
+  var next = List<Size>()
+  for start in reached {
+    for letter in alphabet {
+      if can_stand_for(sign, Placed { letter, start }, traces, barred) {
+        next.push_unique(start + shape(letter).size)
+      }
+    }
+  }
+
+  next
+}
+
+fn can_stand_for(sign: Sign, placed: Placed, traces: [Trace], barred: [Placed]) -> Bool {
+  (if sign == dot { not barred.has(placed) } else { sign == placed.letter })
+    and traces.slice(placed.start, placed.start + shape(placed.letter).size) is some(under)
+    and marks.matches(shape(placed.letter), under)
+}
