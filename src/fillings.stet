@@ -1,7 +1,7 @@
 // How a reading that may have dots can lie on the stone. Letters differ in width, so a dot can
 // leave the places of the letters after it open.
 import ./letters { Letter, Sign, alphabet, carved, dot, shape }
-import ./marks { Trace, could_become }
+import ./marks { Misfit, Trace, could_become }
 import ./settling { Placed, marks_settle }
 
 // The column at which the letter with this index begins.
@@ -30,6 +30,28 @@ pub fn fits(reading: [Sign], traces: [Trace]) -> Bool {
   claim result == has_filling(reading, traces)
 
   ends(reading, 0, traces, settling.settled_letters(traces)).has(traces.size)
+}
+
+// Returns none if the reading fits. As with a whole reading, a clash in its first letters is
+// reported ahead of its length.
+pub fn misfit(reading: [Sign], traces: [Trace]) -> Misfit? {
+  claim (result is none) == has_filling(reading, traces)
+
+  beginning = marks.misfit(letters.before_dots(reading), traces)
+  if not reading.has(dot) { return beginning }
+  if fits(reading, traces) { return none }
+  if beginning is some(:loses_stroke | :cuts_smooth_stone) { return beginning }
+
+  overrun = letters.least_width(reading) - traces.size
+  if overrun > 0 { return :dots_overrun(overrun) }
+
+  // Here a dot may stand for a settled letter too.
+  furthest = ends(reading, 0, traces, []).max() else return :no_letters_suit
+  if furthest < traces.size {
+    :dots_fall_short(traces.size - furthest)
+  } else {
+    :dot_on_settled_letter
+  }
 }
 
 // For each sign, the columns at which the fillings begin it.

@@ -1,5 +1,5 @@
 import random
-import ./plain_fillings { every_filling, random_case }
+import ./plain_fillings { every_filling, random_case, replacements }
 import ./samples { lost, signs, worn }
 
 const holed = worn("MARY", "......#########")
@@ -31,5 +31,37 @@ test "a reading fits, and its signs begin, just as its listed fillings say" {
   expect fits(reading, traces) == (listed.size > 0)
   for at, columns in starts(reading, traces) {
     expect columns.sorted() == Set.of(listed.map(word => word[at].start)).keys().sorted()
+  }
+}
+
+fn misfit_in_mary(reading: Str) -> Misfit? { misfit(signs(reading), holed) }
+
+test misfit_in_mary {
+  "M..Y"   => none
+  "MAR"    => :too_short(4)
+  "L..Y"   => :loses_stroke
+  "M."     => :dots_fall_short(8)
+  "MARY.." => :dots_overrun(4)
+  "M..."   => :dot_on_settled_letter
+  "M.RT"   => :no_letters_suit
+  ".ART"   => :no_letters_suit
+}
+
+test "the reason that's given against a partial reading is true" {
+  var rng = random.new(each(0..300))
+  (reading, traces) = random_case(edit rng)
+  spare = replacements(reading, traces).map(word => traces.size - letters.width(word)).min()
+  narrowest: List<Letter> = reading.map(sign => Letter.of(sign) else 'I')
+  reason = misfit(reading, traces)
+  expect (reason is none) == (every_filling(reading, traces).size > 0)
+  expect (reason is none | some(:dot_on_settled_letter)) == (spare == 0)
+  match reason {
+    none | some(:dot_on_settled_letter) => {}
+    some(:dots_fall_short(columns)) => expect spare == columns
+    some(:dots_overrun(columns)) => expect letters.width(narrowest) - traces.size == columns > 0
+    some(:no_letters_suit) => expect spare is none
+    else => for letter in alphabet {
+      expect marks.misfit(reading.map(sign => Letter.of(sign) else letter), traces) == reason
+    }
   }
 }

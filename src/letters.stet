@@ -121,6 +121,19 @@ pub fn width(word: [Letter]) -> Int {
   word.sum(letter => shape(letter).size)
 }
 
+// The least room that a reading can take. No letter is narrower than I.
+pub fn least_width(reading: [Sign]) -> Int { width(reading.map(sign => Letter.of(sign) else 'I')) }
+
+// The letters before the first dot, which are all of a whole reading.
+pub fn before_dots(reading: [Sign]) -> List<Letter> {
+  claim result.size <= reading.size and every at in 0..result.size { result[at] == reading[at] }
+  claim result.size == reading.size or reading[result.size] == dot
+
+  var word = List<Letter>()
+  for sign in reading { word.push(Letter.of(sign) else break) }
+  word
+}
+
 // The letter that a key stands for, in either case.
 pub fn of_key(key: Char) -> Letter? { Letter.of((try u8.of(Int(key))).upper_ascii()) }
 

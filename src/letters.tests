@@ -34,3 +34,8 @@ test of_key {
   'é' => none
   'Ł' => none
 }
+
+test "a dot takes at least the room of the narrowest letter" {
+  expect least_width([dot]) == alphabet.map(letter => width([letter])).min()
+  expect least_width(['M', dot, 'Y']) == 12
+}

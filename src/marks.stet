@@ -9,7 +9,17 @@ pub type Spot = worn | sound(Cut)
 pub type Trace = [Spot; 3]
 
 // Why a reading doesn't fit. The lengths are in columns.
-pub type Misfit = too_short(Int) | too_long(Int) | loses_stroke | cuts_smooth_stone
+pub type Misfit =
+  | too_short(Int)
+  | too_long(Int)
+  | loses_stroke
+  | cuts_smooth_stone
+  // The rest are for partial readings. A dot has no one width, so each length is the least
+  // possible.
+  | dots_fall_short(Int)
+  | dots_overrun(Int)
+  | dot_on_settled_letter
+  | no_letters_suit
 
 // Whether wear could have turned `cut` into this spot.
 pub fn Spot.allows(self, cut: Cut) -> Bool {
