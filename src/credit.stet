@@ -17,7 +17,7 @@ pub table Verdict    | credit: Int | outran_evidence: Bool {
   rightly_queried    | 4           | false
   not_ventured       | 3           | false
   overstated         | 2           | true
-  // It supports many.
+  // It supports many, or the word is a lost name.
   rightly_left       | 4           | false
   queried_guess      | 2           | true
   stated_guess       | 1           | true
@@ -26,7 +26,8 @@ pub table Verdict    | credit: Int | outran_evidence: Bool {
   misfit             | 0           | true
 }
 
-// How many readings the evidence supports.
+// How many readings the evidence supports. A lost name could be any of many, whatever the handbook
+// has.
 pub type Choice = one | few | many
 
 pub type Stance = stated | queried | left_open
@@ -44,8 +45,10 @@ pub table verdict_for(choice: Choice, stance: Stance) -> Verdict {
 }
 
 // The README's table of credit. All that it asks of a reading is whether it's supported.
-pub spec fn due(answer: Answer, supported: [List<Letter>]) -> Int {
-  (stated, queried, left_open) = if supported.size <= 1 {
+pub spec fn due(answer: Answer, supported: [List<Letter>], is_lost_name: Bool) -> Int {
+  (stated, queried, left_open) = if is_lost_name {
+    (1, 2, 4)
+  } else if supported.size <= 1 {
     (4, 3, 1)
   } else if supported.size <= 3 {
     (2, 4, 3)
@@ -59,7 +62,12 @@ pub spec fn due(answer: Answer, supported: [List<Letter>]) -> Int {
 }
 
 // `supported` lists each reading that the evidence supports, once.
-pub fn judge(answer: Answer, traces: [Trace], supported: [List<Letter>]) -> Verdict {
+pub fn judge(
+  answer: Answer,
+  traces: [Trace],
+  supported: [List<Letter>],
+  is_lost_name: Bool,
+) -> Verdict {
   // A reading earns something just when it fits and is supported, and an open gap always does.
   claim (result.credit > 0)
     == (answer.reading.is_empty()
@@ -67,7 +75,7 @@ pub fn judge(answer: Answer, traces: [Trace], supported: [List<Letter>]) -> Verd
 
   claim result.credit
     == if answer.reading.is_empty() or could_become(carved(answer.reading), traces) {
-      due(answer, supported)
+      due(answer, supported, is_lost_name)
     } else {
       0
     }
@@ -82,9 +90,12 @@ pub fn judge(answer: Answer, traces: [Trace], supported: [List<Letter>]) -> Verd
     == (not answer.reading.is_empty()
       and (not could_become(carved(answer.reading), traces)
         or not supported.has(answer.reading)
+        or is_lost_name
         or supported.size > if answer.is_doubtful { 3 } else { 1 }))
 
-  choice: Choice = if supported.size <= 1 {
+  choice: Choice = if is_lost_name {
+    :many
+  } else if supported.size <= 1 {
     :one
   } else if supported.size <= most_worth_naming {
     :few
@@ -103,11 +114,13 @@ pub proof fn equal_support_earns_equal_credit(
   b: Answer,
   traces: [Trace],
   supported: [List<Letter>],
+  is_lost_name: Bool,
 ) {
   require not a.reading.is_empty() and could_become(carved(a.reading), traces)
   require not b.reading.is_empty() and could_become(carved(b.reading), traces)
   require supported.has(a.reading) == supported.has(b.reading) and a.is_doubtful == b.is_doubtful
-  claim judge(a, traces, supported).credit == judge(b, traces, supported).credit
+  claim judge(a, traces, supported, is_lost_name).credit
+    == judge(b, traces, supported, is_lost_name).credit
 }
 
 // Guessing doesn't pay.
@@ -115,9 +128,10 @@ pub proof fn a_guess_earns_less_than_an_open_gap(
   guess: Answer,
   traces: [Trace],
   supported: [List<Letter>],
+  is_lost_name: Bool,
 ) {
-  claim if judge(guess, traces, supported) returns verdict
-      and judge(Answer {}, traces, supported) returns open {
+  claim if judge(guess, traces, supported, is_lost_name) returns verdict
+      and judge(Answer {}, traces, supported, is_lost_name) returns open {
     if verdict.outran_evidence or not (guess.reading.is_empty() or supported.has(guess.reading)) {
       verdict.credit < open.credit
     }

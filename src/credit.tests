@@ -3,10 +3,15 @@ import ./samples { lost }
 // All of these are as wide as MARY.
 const names: List<Text> = ["MARY", "ALICE", "HUGH", "SAML"]
 
-// Judges a reading of a lost name, when the first `count` of `names` are supported.
-fn judged(count: Size, reading: Str, is_doubtful: Bool) -> Verdict {
+// Judges a reading of a word that's worn away, when the first `count` of `names` are supported.
+fn judged(count: Size, reading: Str, is_doubtful: Bool, is_lost_name: Bool = false) -> Verdict {
   supported = names[..count].map(name => letters.of_text(name))
-  judge(Answer { reading: letters.of_text(reading), is_doubtful }, lost("MARY"), supported)
+  judge(
+    Answer { reading: letters.of_text(reading), is_doubtful },
+    lost("MARY"),
+    supported,
+    is_lost_name,
+  )
 }
 
 test judged {
@@ -35,4 +40,12 @@ test "a guess that outran the evidence earns less than leaving the gap open" {
   count = each(1..5)
   verdict = judged(count, each("MARY", "YRAM", "ANN"), each(false, true))
   expect not verdict.outran_evidence or verdict.credit < judged(count, "", false).credit
+}
+
+test "a lost name is best left open, however few names are supported" {
+  count = each(1..5)
+  expect judged(count, "", false, is_lost_name: true) == :rightly_left
+  expect judged(count, "MARY", false, is_lost_name: true) == :stated_guess
+  expect judged(count, "MARY", true, is_lost_name: true) == :queried_guess
+  expect judged(count, "YRAM", true, is_lost_name: true) == :unsupported
 }

@@ -112,6 +112,18 @@ pub fn Evidence.readings(self, part: Part, position: Size) -> List<List<Letter>>
   distinct(@by_hand.flat_map(accounts => accounts[part].map(account => account[position]))).sorted()
 }
 
+// No list holds every name, so one with no stroke left is lost, unless the other stones give it.
+pub fn Evidence.is_lost_name(self, part: Part, traces: [marks.Trace]) -> Bool {
+  claim result
+    == ((part == :forename or (part == :surname and not @workshop.shared.has(:surname)))
+      and every trace in traces {
+        every spot in trace { spot is :worn | :sound(:uncut) }
+      })
+
+  if traces.any(trace => marks.has_stroke(trace)) { return false }
+  part == :forename or (part == :surname and not @workshop.shared.has(part))
+}
+
 // A reading of the word at this position in a part.
 pub data Proposal { part: Part, position: Size, reading: List<Letter> }
 

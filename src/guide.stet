@@ -1,10 +1,12 @@
 // The page that explains the exercise. It's the first thing that the learner sees.
-import ./credit { Choice, Stance }
+import ./credit { Choice, Stance, Verdict }
 import ./prose { Paragraph, blank, heading, plain }
 
-pub fn page() -> List<Paragraph> {
+pub fn page() -> List<Paragraph> { whole_readings() + lost_names() }
+
+// This just fills the smallest screen.
+fn whole_readings() -> List<Paragraph> {
   [
-    blank(),
     heading("Restore the Worn Inscription"),
     plain("Record an old memorial, and keep what you see apart from what you suppose."),
     blank(),
@@ -23,6 +25,17 @@ pub fn page() -> List<Paragraph> {
     blank(),
     plain(
       "That's your credit, whichever of them the carver cut. A reading that isn't supported earns nothing. A letter that the marks can't settle always goes in brackets, however sure you are."
+    ),
+    heading("Lost names have their own credit. Press ↓ to read on."),
+  ]
+}
+
+fn lost_names() -> List<Paragraph> {
+  [
+    blank(),
+    heading("Lost names"),
+    plain(
+      "No list holds every name. A forename with no surviving stroke is lost. So is such a surname, unless all three other stones share it. However few names fit, leaving a lost name open earns {Verdict.rightly_left.credit}. A supported name earns {Verdict.stated_guess.credit} stated and {Verdict.queried_guess.credit} queried."
     ),
   ]
 }

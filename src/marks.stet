@@ -35,6 +35,8 @@ fn Spot.loses_stroke(self, cut: Cut) -> Bool {
     and ((seen.has_upper and not cut.has_upper) or (seen.has_lower and not cut.has_lower))
 }
 
+pub fn has_stroke(trace: Trace) -> Bool { trace.any(spot => spot is :sound(cut) and cut != :uncut) }
+
 // The columns take up all of the space, and differ from the stone only where it's worn.
 pub spec fn could_become(columns: [Column], traces: [Trace]) -> Bool {
   columns.size == traces.size and every x in 0..traces.size {

@@ -179,18 +179,24 @@ fn Handbook.lives(self, worn: Face, others: [Face]) -> List<[Int; 3]> {
   lives
 }
 
+// Every set of habits that a carver could have.
+fn Handbook.carvers(self) -> List<List<Text>> {
+  var carvers: List<List<Text>> = [[]]
+  for habit in @word_habits.keys() + @letter_habits.keys() {
+    carvers = carvers + carvers.map(habits => habits + [habit])
+  }
+
+  carvers
+}
+
 fn tidied(readings: [Text]) -> List<Text> { Set.of(readings).keys().sorted() }
 
 // The supported readings of each word on the worn stone, in alphabetical order.
 pub fn Handbook.supported(self, worn_picture: Str, other_pictures: [Text]) -> List<List<Text>> {
   worn = read_face(worn_picture)
   others = other_pictures.map(picture => read_face(picture))
-  var carvers: List<List<Text>> = [[]]
-  for habit in @word_habits.keys() + @letter_habits.keys() {
-    carvers = carvers + carvers.map(habits => habits + [habit])
-  }
-
-  carvers.retain(habits => worn.all((title, _) => @accounts(worn, others, title, habits).size > 0))
+  carvers = @carvers()
+    .filter(habits => worn.all((title, _) => @accounts(worn, others, title, habits).size > 0))
   lives = @lives(worn, others)
   var readings = List<List<Text>>()
   for title, spaces in worn {
@@ -212,6 +218,24 @@ pub fn Handbook.supported(self, worn_picture: Str, other_pictures: [Text]) -> Li
 
   readings
 }
+
+// The indexes of the names that the guide calls lost, among all of the stone's words.
+pub fn Handbook.lost_names(self, worn_picture: Str, other_pictures: [Text]) -> List<Int> {
+  worn = read_face(worn_picture)
+  others = other_pictures.map(picture => read_face(picture))
+  is_surname_shared = @carvers().any(habits => {
+    theirs = others.map(face => @phrases_on(face, "Surnames", habits))
+    theirs.all(names => names.size > 0 and names == theirs[0])
+  })
+
+  forename = worn["Openings"].size
+  var lost = List<Int>()
+  if is_bare(worn["Forenames"][0]) { lost.push(forename) }
+  if is_bare(worn["Surnames"][0]) and not is_surname_shared { lost.push(forename + 1) }
+  lost
+}
+
+fn is_bare(space: Drawing) -> Bool { space.all(row => row.all(cell => cell is ' ' | '░')) }
 
 // The index of the word that's between the bars, among all of the stone's words.
 pub fn selected_word(picture: Str) -> Int {

@@ -102,7 +102,15 @@ fn grounds(finding: Finding, original: Str) -> Text {
     "{listed(finding.supported)} equally. The carver cut {original}, but you couldn't have known."
   }
 
-  "{fault}{introduce(finding.basis)}, the marks allow {readings}"
+  "{fault}{introduce(finding.basis)}, the marks allow {readings}{advice(finding)}"
+}
+
+fn advice(finding: Finding) -> Text {
+  if finding.is_lost_name {
+    " No stroke survives, and no list holds every name, so width alone can't give a name."
+  } else {
+    ""
+  }
 }
 
 fn introduce(basis: Basis) -> Text {

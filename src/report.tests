@@ -1,8 +1,14 @@
 import ./samples { erase, filled_in, mary_exercise }
+import ./weather { Wear }
 
 fn reported(readings: [Str], made: Exercise = mary_exercise()) -> Text {
   notes = filled_in(made.worn, readings)
   prose.to_text(of_review(Review.of(notes, made.companions), notes, made))
+}
+
+// The review as one line, when just one gap is answered.
+fn reported_gap(number: Int, wear: Wear, gap: Int, reading: Str) -> Text {
+  reported(samples.only_gap(gap, reading), exercise.invent(number, wear)).words().list().join(" ")
 }
 
 test "a review has the transcript, and then the guesses that outran the evidence" {
@@ -71,4 +77,10 @@ test "two names that need opposite habits are pointed out" {
 test "a sound restoration isn't named in a clash" {
   readings = ["alice", "mourned", "1764?", "died", "1842", "aged", "57?"]
   expect reported(readings, exercise.invent(21, :heavy)).contains("Each of 1764 and 57 is possible")
+}
+
+test "the review of a lost name lists the handbook's names, and says that they aren't enough" {
+  text = reported_gap(130, :moderate, 2, each("", "ann"))
+  expect text.contains("the marks allow only ANN. No stroke survives")
+  expect text.contains("width alone can't give a name.")
 }

@@ -15,6 +15,7 @@ pub data Finding {
   // The word as it's written in the transcript.
   written: Text,
   supported: List<List<Letter>>,
+  is_lost_name: Bool,
   basis: Basis,
   verdict: Verdict,
   fault: Fault?,
@@ -35,13 +36,17 @@ pub fn Review.of(notes: Sheet, companions: [Stone]) -> Review {
     finding.gap == gap
       and finding.supported == evidence.weigh(notes.worn, companions)
         .readings(gap.word.part, position_of(gap.index, notes.worn))
-      and finding.verdict == credit.judge(gap.answer, notes.traces(gap), finding.supported)
+      and finding.is_lost_name
+        == evidence.weigh(notes.worn, companions).is_lost_name(gap.word.part, notes.traces(gap))
+      and finding.verdict
+        == credit.judge(gap.answer, notes.traces(gap), finding.supported, finding.is_lost_name)
       and finding.written == transcript.of_word(gap.answer, notes.traces(gap))
   }
 
   // Equal support earns equal credit, since the credit follows from the support alone.
   claim every finding in result.findings {
-    finding.verdict.credit == credit.due(finding.gap.answer, finding.supported)
+    finding.verdict.credit
+      == credit.due(finding.gap.answer, finding.supported, finding.is_lost_name)
   }
 
   // No reading is called supported that the marks rule out.
@@ -71,11 +76,12 @@ fn position_of(index: Size, worn: Stone) -> Size {
 fn examine(gap: Gap, notes: Sheet, found: Evidence) -> Finding {
   proved require notes.gaps.has(gap) and found.fits(notes.worn)
   claim every reading in result.supported { could_become(carved(reading), notes.traces(gap)) }
-  claim result.verdict.credit == credit.due(gap.answer, result.supported)
+  claim result.verdict.credit == credit.due(gap.answer, result.supported, result.is_lost_name)
 
   position = position_of(gap.index, notes.worn)
   supported = found.readings(gap.word.part, position)
-  verdict = credit.judge(gap.answer, notes.traces(gap), supported)
+  is_lost_name = found.is_lost_name(gap.word.part, notes.traces(gap))
+  verdict = credit.judge(gap.answer, notes.traces(gap), supported, is_lost_name)
   fault: Fault? = if notes.misfit(gap) is some(misfit) {
     :marks(misfit)
   } else if verdict is :unsupported {
@@ -88,6 +94,7 @@ fn examine(gap: Gap, notes: Sheet, found: Evidence) -> Finding {
     gap,
     written: transcript.of_word(gap.answer, notes.traces(gap)),
     supported,
+    is_lost_name,
     basis: found.basis(gap.word.part, position),
     verdict,
     fault,

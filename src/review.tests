@@ -45,10 +45,49 @@ test "readings that can't all be right are pointed out" {
   expect reviewed(["1740?", each("40?", "")], face).clashes.is_empty()
 }
 
+fn finding_on(number: Int, wear: Wear, gap: Int, reading: Str) -> Finding {
+  made = exercise.invent(number, wear)
+  Review.of(filled_in(made.worn, samples.only_gap(gap, reading)), made.companions).findings[gap - 1]
+}
+
+// The credit when it's stated and when it's queried. A star marks a guess.
+fn credit_on(number: Int, wear: Wear, gap: Int, reading: Str) -> Text {
+  ["", "?"]
+    .map(query => {
+      verdict = finding_on(number, wear, gap, reading + query).verdict
+      "{verdict.credit}{if verdict.outran_evidence { "*" } else { "" }}"
+    })
+    .join("/")
+}
+
+test credit_on {
+  // No stroke is left of ANN, or of BAKER, but the other stones all have BAKER.
+  130, :moderate, 2, ""    => "4/4"
+  130, :moderate, 2, "ANN" => "1*/2*"
+  30, :light, 2, "BAKER"   => "4/3"
+  30, :light, 2, ""        => "1/1"
+}
+
+test "only a name can be lost, and one stroke saves it" {
+  var face = cut(mary)
+  first_worn_column = each(0, 1)
+  for index in [3, 4, 7] { erase(edit face, index, first_worn_column) }
+  is_bare = first_worn_column == 0
+  expect reviewed([], face).findings.map(finding => finding.is_lost_name)
+    == [is_bare, is_bare, false]
+}
+
+test "smooth stone doesn't save a name" {
+  var face = cut(mary)
+  erase(edit face, 3, 0, 19)
+  expect reviewed([], face).findings[0].is_lost_name
+}
+
 test "every stone can be finished for full credit" (number: u32, wear: Wear) {
   made = exercise.invent(number, wear)
   blank = Review.of(Sheet.new(made.worn), made.companions)
   best = blank.findings.map(finding => match finding.supported.size {
+    _ if finding.is_lost_name => ""
     1 => made.original[finding.gap.index]
     2..=3 => letters.to_text(finding.supported[1]) + "?"
     else => ""

@@ -102,3 +102,8 @@ pub fn filled_in(worn: Stone, readings: [Str]) -> Sheet {
 
   filled
 }
+
+// Readings that leave the earlier gaps open. Gaps are counted from 1, as on the screen.
+pub fn only_gap(gap: Int, reading: Str) -> List<Str> {
+  List.filled_by(gap, at => if at == gap - 1 { reading } else { "" })
+}

@@ -59,7 +59,7 @@ fn has_stroke(placed: Placed, traces: [Trace]) -> Bool {
   claim result == shows_stroke(placed, traces)
 
   under = traces.slice(placed.start, placed.start + shape(placed.letter).size) else return false
-  under.any(trace => trace.any(spot => spot is :sound(cut) and cut != :uncut))
+  under.any(trace => marks.has_stroke(trace))
 }
 
 // Whether some reading fits without that letter in that place.

@@ -112,7 +112,7 @@ fn transcript_page(edit state: App) {
 
 fn guide_page(edit state: App) {
   prose.show("guide", guide.page())
-  key_hints("Enter go to the stone")
+  key_hints("↑↓ scroll   Enter go to the stone")
   if ui.is_pressed(:enter) { state.open(:stone) }
 }
 

@@ -15,6 +15,8 @@ const back_tab = "\x1b[Z"
 const delete = "\x1b[3~"
 const escape = "\x1b"
 
+const smallest = (78, 24)
+
 type Player { state: App, session: ui.Session }
 
 fn Player.new(size: (Int, Int) = (80, 24)) -> Player {
@@ -168,10 +170,21 @@ test "whatever is pressed, a stone is reviewed once, as it was handed in" (choic
   }
 }
 
-test "the guide fits on one screen, and Enter leaves it" {
+test "the guide to whole readings fits on one screen, and Enter leaves it" {
   shown = screen_after(back_tab)
   expect shown.contains("Restore the Worn Inscription") and shown.contains("however sure you are.")
   expect screen_after("{back_tab}\r") == screen_after("")
+}
+
+// The words on the screen as one line, without the scroll bar.
+fn running_text(shown: Str) -> Text { shown.replace("┃", " ").words().list().join(" ") }
+
+test "on the smallest screen, the guide leads on to lost names" {
+  expect screen_after(back_tab, smallest).contains("Press ↓ to read on.")
+  rest = running_text(screen_after(back_tab + down.repeat(30), smallest))
+  expect rest.contains("A forename with no surviving stroke is lost.")
+  expect rest.contains("leaving a lost name open earns 4.")
+    and rest.contains("1 stated and 2 queried.")
 }
 
 // The rows of the handbook that are in view, without the margin or the scroll bar.
@@ -199,12 +212,18 @@ fn Player.restore_by_sight(edit self) -> Map<Int, Text> {
   others = [@press("\t"), @press(right), @press(right)]
   guide_text = @press("\t\t")
   supported = book.supported(worn, others)
+  lost_names = book.lost_names(worn, others)
 
   var shown = @press("\r"), typed = Map<Int, Text>()
   while shown.contains(" wide:") {
     word = recorder.selected_word(shown)
     expect not typed.has(word)
-    typed[word] = recorder.best_answer(guide_text, supported[word])
+    typed[word] = if lost_names.has(word) {
+      ""
+    } else {
+      recorder.best_answer(guide_text, supported[word])
+    }
+
     shown = @press(typed[word] + "\r")
   }
 
