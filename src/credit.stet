@@ -1,6 +1,7 @@
 // Judges one answer. Nothing here is told what the carver cut.
-import ./letters { Letter, carved }
-import ./marks { Trace, could_become }
+import ./fillings { has_filling }
+import ./letters { Letter }
+import ./marks { Trace }
 import ./transcript { Answer }
 
 pub const full_credit = 4
@@ -57,7 +58,7 @@ pub spec fn due(answer: Answer, supported: [List<Letter>], is_lost_name: Bool) -
   }
 
   if answer.reading.is_empty() { return left_open }
-  if not supported.has(answer.reading) { return 0 }
+  if not supported.any(word => word == answer.reading) { return 0 }
   if answer.is_doubtful { queried } else { stated }
 }
 
@@ -71,10 +72,10 @@ pub fn judge(
   // A reading earns something just when it fits and is supported, and an open gap always does.
   claim (result.credit > 0)
     == (answer.reading.is_empty()
-      or (could_become(carved(answer.reading), traces) and supported.has(answer.reading)))
+      or (has_filling(answer.reading, traces) and supported.any(word => word == answer.reading)))
 
   claim result.credit
-    == if answer.reading.is_empty() or could_become(carved(answer.reading), traces) {
+    == if answer.reading.is_empty() or has_filling(answer.reading, traces) {
       due(answer, supported, is_lost_name)
     } else {
       0
@@ -88,8 +89,8 @@ pub fn judge(
   // Every guess is marked as outrunning the evidence, and nothing else is.
   claim result.outran_evidence
     == (not answer.reading.is_empty()
-      and (not could_become(carved(answer.reading), traces)
-        or not supported.has(answer.reading)
+      and (not has_filling(answer.reading, traces)
+        or not supported.any(word => word == answer.reading)
         or is_lost_name
         or supported.size > if answer.is_doubtful { 3 } else { 1 }))
 
@@ -104,8 +105,8 @@ pub fn judge(
   }
 
   if answer.reading.is_empty() { return verdict_for(choice, :left_open) }
-  if not marks.fits(answer.reading, traces) { return :misfit }
-  if not supported.has(answer.reading) { return :unsupported }
+  if not fillings.fits(answer.reading, traces) { return :misfit }
+  if not supported.any(word => word == answer.reading) { return :unsupported }
   verdict_for(choice, if answer.is_doubtful { :queried } else { :stated })
 }
 
@@ -116,9 +117,10 @@ pub proof fn equal_support_earns_equal_credit(
   supported: [List<Letter>],
   is_lost_name: Bool,
 ) {
-  require not a.reading.is_empty() and could_become(carved(a.reading), traces)
-  require not b.reading.is_empty() and could_become(carved(b.reading), traces)
-  require supported.has(a.reading) == supported.has(b.reading) and a.is_doubtful == b.is_doubtful
+  require not a.reading.is_empty() and has_filling(a.reading, traces)
+  require not b.reading.is_empty() and has_filling(b.reading, traces)
+  require supported.any(word => word == a.reading) == supported.any(word => word == b.reading)
+    and a.is_doubtful == b.is_doubtful
   claim judge(a, traces, supported, is_lost_name).credit
     == judge(b, traces, supported, is_lost_name).credit
 }
@@ -132,7 +134,8 @@ pub proof fn a_guess_earns_less_than_an_open_gap(
 ) {
   claim if judge(guess, traces, supported, is_lost_name) returns verdict
       and judge(Answer {}, traces, supported, is_lost_name) returns open {
-    if verdict.outran_evidence or not (guess.reading.is_empty() or supported.has(guess.reading)) {
+    if verdict.outran_evidence
+        or not (guess.reading.is_empty() or supported.any(word => word == guess.reading)) {
       verdict.credit < open.credit
     }
   }

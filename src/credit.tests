@@ -1,4 +1,4 @@
-import ./samples { lost }
+import ./samples { lost, signs }
 
 // All of these are as wide as MARY.
 const names: List<Text> = ["MARY", "ALICE", "HUGH", "SAML"]
@@ -6,12 +6,7 @@ const names: List<Text> = ["MARY", "ALICE", "HUGH", "SAML"]
 // Judges a reading of a word that's worn away, when the first `count` of `names` are supported.
 fn judged(count: Size, reading: Str, is_doubtful: Bool, is_lost_name: Bool = false) -> Verdict {
   supported = names[..count].map(name => letters.of_text(name))
-  judge(
-    Answer { reading: letters.of_text(reading), is_doubtful },
-    lost("MARY"),
-    supported,
-    is_lost_name,
-  )
+  judge(Answer { reading: signs(reading), is_doubtful }, lost("MARY"), supported, is_lost_name)
 }
 
 test judged {

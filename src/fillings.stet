@@ -26,6 +26,13 @@ pub spec fn has_filling(reading: [Sign], traces: [Trace]) -> Bool {
   any word: [Letter] { is_filling(word, reading, traces) }
 }
 
+// The sign with this index is a letter, and it's settled in every filling.
+pub spec fn is_seen(reading: [Sign], at: Int, traces: [Trace]) -> Bool {
+  reading.get(at) != dot and every word: [Letter] {
+    if is_filling(word, reading, traces) { is_settled_at(word, at, traces) }
+  }
+}
+
 pub fn fits(reading: [Sign], traces: [Trace]) -> Bool {
   claim result == has_filling(reading, traces)
 
@@ -69,6 +76,19 @@ pub fn starts(reading: [Sign], traces: [Trace]) -> List<List<Size>> {
   List.filled_by(reading.size, at => {
     ends(reading[..at], 0, traces, settled)
       .filter(start => ends(reading[at..], start, traces, settled).has(traces.size))
+  })
+}
+
+// For each sign, whether it's read from the stone rather than supposed.
+pub fn seen_signs(reading: [Sign], traces: [Trace]) -> List<Bool> {
+  claim result.size == reading.size
+  claim every at in 0..reading.size { result[at] == is_seen(reading, at, traces) }
+
+  settled = settling.settled_letters(traces)
+  columns = starts(reading, traces)
+  List.filled_by(reading.size, at => {
+    Letter.of(reading[at]) is some(letter)
+      and columns[at].all(start => settled.has(Placed { letter, start }))
   })
 }
 

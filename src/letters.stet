@@ -147,3 +147,9 @@ pub fn to_text(word: [Letter]) -> Text {
   for letter in word { text.push(letter) }
   text
 }
+
+pub fn signs_to_text(reading: [Sign]) -> Text {
+  var text = ""
+  for sign in reading { text.push(sign) }
+  text
+}

@@ -74,7 +74,10 @@ pub fn lettering(word: [Letter]) -> List<Text> {
 // The worn stone, with the readings chalked on it and a bar on each side of the selected gap.
 pub fn of_sheet(notes: Sheet) -> Frame {
   var frame = of_stone(notes.worn)
-  for gap in notes.gaps { chalk(edit frame, notes.worn, gap.word, gap.answer.reading) }
+  for gap in notes.gaps {
+    chalk(edit frame, notes.worn, gap.word, letters.before_dots(gap.answer.reading))
+  }
+
   selected = notes.current().word
   for column in selected.stops() {
     for band in 0..band_count {

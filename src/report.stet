@@ -27,7 +27,7 @@ pub fn draft(notes: Sheet) -> List<Paragraph> {
 
   for at, gap in notes.gaps {
     misfit = notes.misfit(gap) else continue
-    reading = letters.to_text(gap.answer.reading)
+    reading = letters.signs_to_text(gap.answer.reading)
     warning =
       "{reading} doesn't fit gap {at + 1}, and will earn nothing. {wording.of_misfit(misfit)}"
     page.push(plain(warning, style: styles.bad))
@@ -89,7 +89,7 @@ pub table remark(verdict: Verdict) -> Str {
 }
 
 fn grounds(finding: Finding, original: Str) -> Text {
-  reading = letters.to_text(finding.gap.answer.reading)
+  reading = letters.signs_to_text(finding.gap.answer.reading)
   fault = match finding.fault {
     none => ""
     some(:marks(misfit)) => "You read {reading}. {wording.of_misfit(misfit)} "

@@ -85,7 +85,9 @@ fn examine(gap: Gap, notes: Sheet, found: Evidence) -> Finding {
   fault: Fault? = if notes.misfit(gap) is some(misfit) {
     :marks(misfit)
   } else if verdict is :unsupported {
-    :sense(found.objection(gap.word.part, position, gap.answer.reading, notes.worn))
+    :sense(
+      found.objection(gap.word.part, position, letters.before_dots(gap.answer.reading), notes.worn)
+    )
   } else {
     none
   }
@@ -103,11 +105,11 @@ fn examine(gap: Gap, notes: Sheet, found: Evidence) -> Finding {
 
 fn clashes_among(findings: [Finding], worn: Stone, found: Evidence) -> List<List<List<Letter>>> {
   proposals = findings
-    .filter(finding => finding.supported.has(finding.gap.answer.reading))
+    .filter(finding => finding.supported.any(word => word == finding.gap.answer.reading))
     .map(finding => Proposal {
       part: finding.gap.word.part,
       position: position_of(finding.gap.index, worn),
-      reading: finding.gap.answer.reading,
+      reading: letters.before_dots(finding.gap.answer.reading),
     })
 
   found.clashes(proposals).map(clash => clash.map(proposal => proposal.reading))

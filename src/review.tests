@@ -159,7 +159,7 @@ test "the reason that's given against a figure is true" {
 fn could_be_cut(findings: [Finding], worn: Stone, text: Epitaph, others: [Stone]) -> Bool {
   var wording = text.wording(samples.plain_hand), mended = copy worn
   for finding in findings {
-    wording[finding.gap.index].text = letters.to_text(finding.gap.answer.reading)
+    wording[finding.gap.index].text = letters.signs_to_text(finding.gap.answer.reading)
     mended.spare(finding.gap.word, stone.carve(wording))
   }
 
@@ -187,7 +187,7 @@ test "a clash is named whenever there is one, and with no reading that it doesn'
 
   done = Review.of(filled_in(worn, choices.map(reading => reading[..])), others)
   for clash in done.clashes {
-    named = done.findings.filter(finding => clash.has(finding.gap.answer.reading))
+    named = done.findings.filter(finding => clash.any(word => word == finding.gap.answer.reading))
     expect not could_be_cut(named, worn, text, others)
     for left_out in named {
       expect could_be_cut(named.filter(finding => finding != left_out), worn, text, others)
@@ -195,7 +195,7 @@ test "a clash is named whenever there is one, and with no reading that it doesn'
   }
 
   rest = done.findings.filter(
-    finding => not done.clashes.any(clash => clash.has(finding.gap.answer.reading))
+    finding => not done.clashes.any(clash => clash.any(word => word == finding.gap.answer.reading))
   )
   expect could_be_cut(rest, worn, text, others)
 }

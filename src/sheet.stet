@@ -1,6 +1,7 @@
 // The learner's recording sheet: a worn stone, and what's been typed for each of its gaps.
-import ./letters { Letter, carved }
-import ./marks { Misfit, Trace, could_become }
+import ./fillings { has_filling }
+import ./letters { Sign }
+import ./marks { Misfit, Trace }
 import ./settling
 import ./stone { Stone, Word }
 import ./transcript { Answer }
@@ -43,9 +44,13 @@ pub fn Sheet.traces(self, gap: Gap) -> [Trace] { @worn.traces(gap.word) }
 // Why the gap's reading doesn't fit. It's none if it does, or if the gap is left open.
 pub fn Sheet.misfit(self, gap: Gap) -> Misfit? {
   claim (result is none)
-    == (gap.answer.reading.is_empty() or could_become(carved(gap.answer.reading), @traces(gap)))
+    == (gap.answer.reading.is_empty() or has_filling(gap.answer.reading, @traces(gap)))
 
-  if gap.answer.reading.is_empty() { none } else { marks.misfit(gap.answer.reading, @traces(gap)) }
+  if gap.answer.reading.is_empty() {
+    none
+  } else {
+    fillings.misfit(gap.answer.reading, @traces(gap))
+  }
 }
 
 // Moves that many gaps on, and comes round again at either end.
@@ -53,9 +58,9 @@ pub fn Sheet.move(edit self, steps: Int) { @selected = (@selected + steps).floor
 
 // A reading may overrun its gap, so that the learner can see by how much. It stops growing once
 // it's wider than the whole stone.
-pub fn Sheet.type_letter(edit self, letter: Letter) {
-  if letters.width(@current().answer.reading) <= stone.width {
-    @gaps[@selected].answer.reading.push(letter)
+pub fn Sheet.type_letter(edit self, sign: Sign) {
+  if letters.least_width(@current().answer.reading) <= stone.width {
+    @gaps[@selected].answer.reading.push(sign)
   }
 }
 

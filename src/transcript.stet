@@ -1,18 +1,19 @@
-// Writes a word down as a recorder would, as in M[AR]Y, or M[---]Y if it isn't restored. The marks
-// decide where the brackets go, and the reader has no say in that.
+// Writes a word down as a recorder would, as in M[AR]Y or M[A.]Y, or M[---]Y if it isn't restored.
+// The marks decide where the brackets go, and the reader has no say in that.
 part proofs/transcript
 
-import ./letters { Letter, carved, shape }
+import ./fillings { has_filling, is_seen }
+import ./letters { Letter, Sign, carved, shape }
 import ./marks { Trace, could_become }
 import ./settling { Placed, laid_out, marks_settle, settled_in }
 
-// The word in full, with brackets around each run of letters that the marks don't settle.
-pub spec fn as_restored(word: [Placed], traces: [Trace]) -> [u8] {
-  last = word.last() else return []
-  before = as_restored(word[..word.size - 1], traces)
-  if marks_settle(last, traces) { return before + [last.letter] }
+// The first `count` signs of a reading, with brackets around each run of those that aren't seen.
+pub spec fn as_restored(reading: [Sign], count: Int, traces: [Trace]) -> [u8] {
+  last = reading.get(count - 1) else return []
+  before = as_restored(reading, count - 1, traces)
+  if is_seen(reading, count - 1, traces) { return before + [last] }
   opened = if before.last() == ']' { before[..before.size - 1] } else { before + ['['] }
-  opened + [last.letter, ']']
+  opened + [last, ']']
 }
 
 // The word's settled letters, with [---] in place of each run of the others.
@@ -23,19 +24,20 @@ pub spec fn as_left_open(word: [Placed], traces: [Trace]) -> [u8] {
   if before.last() == ']' { before } else { before + "[---]" }
 }
 
-fn restored(reading: [Letter], traces: [Trace]) -> Text {
-  proved require could_become(carved(reading), traces)
-  claim result.bytes == as_restored(laid_out(reading), traces)
+fn restored(reading: [Sign], traces: [Trace]) -> Text {
+  claim result.bytes == as_restored(reading, reading.size, traces)
 
-  word = settling.place(reading)
+  seen = fillings.seen_signs(reading, traces)
   var text = ""
-  for placed in word {
-    if settling.is_settled(placed, traces) {
-      text.push(placed.letter)
+  for at, sign in reading {
+    invariant text.bytes == as_restored(reading, at, traces)
+
+    if seen[at] {
+      text.push(sign)
     } else {
       // Neighbours share their brackets.
       if text.ends_with("]") { text.truncate(text.size - 1) } else { text.push('[') }
-      text.push(placed.letter)
+      text.push(sign)
       text.push(']')
     }
   }
@@ -68,23 +70,24 @@ fn left_open(traces: [Trace]) -> Text {
   text
 }
 
-// What the learner has typed for one word. With no letters, the gap is left open.
-pub data Answer { reading: List<Letter> = [], is_doubtful: Bool = false }
+// What the learner has typed for one word. With no signs, the gap is left open.
+pub data Answer { reading: List<Sign> = [], is_doubtful: Bool = false }
 
 pub fn of_word(answer: Answer, traces: [Trace]) -> Text {
   // A reading that fits is written in full, and a query doesn't move its brackets.
-  claim if could_become(carved(answer.reading), traces) {
+  claim if has_filling(answer.reading, traces) {
     result.bytes
-      == as_restored(laid_out(answer.reading), traces) + if answer.is_doubtful { "(?)" } else { "" }
+      == as_restored(answer.reading, answer.reading.size, traces)
+        + if answer.is_doubtful { "(?)" } else { "" }
   }
 
   // Otherwise nothing of the answer is written. Whatever was cut, all that's settled of it is kept,
   // and every loss is shown.
-  claim could_become(carved(answer.reading), traces) or every cut: [Letter] {
+  claim has_filling(answer.reading, traces) or every cut: [Letter] {
     if could_become(carved(cut), traces) { result.bytes == as_left_open(laid_out(cut), traces) }
   }
 
-  if not marks.fits(answer.reading, traces) { return left_open(traces) }
+  if not fillings.fits(answer.reading, traces) { return left_open(traces) }
   text = restored(answer.reading, traces)
   if answer.is_doubtful { text + "(?)" } else { text }
 }

@@ -1,8 +1,9 @@
 import random
-import ./samples { lost, worn }
+import ./plain_fillings { every_filling, random_case }
+import ./samples { lost, signs, worn }
 
 fn written(reading: Str, traces: [Trace], is_doubtful: Bool = false) -> Text {
-  of_word(Answer { reading: letters.of_text(reading), is_doubtful }, traces)
+  of_word(Answer { reading: signs(reading), is_doubtful }, traces)
 }
 
 const holed = worn("MARY", "......#########")
@@ -54,4 +55,33 @@ test "the brackets in the text enclose just the letters that aren't settled" (se
   for i, placed in settling.place(word) {
     expect read_back[i] == (placed.letter, not settling.is_settled(placed, traces))
   }
+}
+
+test "dots share their brackets with restored letters" {
+  expect written("MA.Y", holed) == "M[A.]Y"
+  expect written("M..Y", holed, is_doubtful: true) == "M[..]Y(?)"
+}
+
+test "a dot on a settled letter doesn't hide it" { expect written("MAR.", holed) == "M[---]Y" }
+
+test "a typed letter is bracketed if only some fillings put it on a settled one" {
+  traces = worn("OTOTO", "#########.....#########")
+  expect written("..O..", traces) == "[..]O[..]"
+
+  // Either of these could be the O that's seen.
+  expect written("..OO..", traces) == "[..OO..]"
+}
+
+test "just the letters that are settled in every listed filling are outside the brackets" {
+  var rng = random.new(each(0..300))
+  (reading, traces) = random_case(edit rng)
+  listed = every_filling(reading, traces)
+  signs_apart = List.filled_by(reading.size, at => {
+    places = Set.of(listed.map(word => word[at]))
+    sign = "{Char(reading[at])}"
+    if places.all(placed => settling.is_settled(placed, traces)) { sign } else { "[{sign}]" }
+  })
+
+  expect of_word(Answer { reading }, traces)
+    == if listed.is_empty() { written("", traces) } else { signs_apart.join("").replace("][", "") }
 }

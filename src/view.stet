@@ -155,7 +155,7 @@ fn prompt(notes: Sheet) {
       "Gap {notes.selected + 1} of {notes.gaps.size}, {gap.word.width()} wide: ",
       styles.selected,
     )
-    frame.append(letters.to_text(gap.answer.reading), styles.strong)
+    frame.append(letters.signs_to_text(gap.answer.reading), styles.strong)
     frame.cursor = frame.write_position()
     if gap.answer.is_doubtful { frame.append(" (?)", styles.strong) }
   })

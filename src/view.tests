@@ -236,7 +236,7 @@ fn transcript_rows(made: exercise.Exercise, typed: Map<Int, Text>) -> Text {
   for index, word in made.worn.words {
     keys = typed.get(index) else ""
     answer = Answer {
-      reading: letters.of_text(keys.trim_suffix("?")),
+      reading: samples.signs(keys.trim_suffix("?")),
       is_doubtful: keys.ends_with("?"),
     }
 

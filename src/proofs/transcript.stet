@@ -41,10 +41,10 @@ spec fn outside_brackets(text: [u8]) -> [u8] {
 }
 
 // How a reader takes each thing that can be written next, from outside the brackets.
-proof fn reads_on(text: [u8], letter: Letter) {
+proof fn reads_on(text: [u8], sign: Sign) {
   require not is_inside_brackets(text)
-  claim outside_brackets(text + [letter]) == outside_brackets(text) + [letter]
-  claim not is_inside_brackets(text + [letter])
+  claim outside_brackets(text + [sign]) == outside_brackets(text) + [sign]
+  claim not is_inside_brackets(text + [sign])
   claim outside_brackets(text + ['[']) == outside_brackets(text)
 }
 
@@ -58,20 +58,29 @@ proof fn reads_past(text: [u8], supposed: [u8]) {
   if supposed.size > 0 { reads_past(text, supposed[..supposed.size - 1]) }
 }
 
+// Those of a reading's first `count` signs that are settled in every filling.
+spec fn seen_letters(reading: [Sign], count: Int, traces: [Trace]) -> [u8] {
+  last = reading.get(count - 1) else return []
+  before = seen_letters(reading, count - 1, traces)
+  if is_seen(reading, count - 1, traces) { before + [last] } else { before }
+}
+
 // These two read the text back, in case its definition has a slip. Nothing that's supposed passes
 // for seen, nothing that's seen is hidden, and no bracket is left open.
-pub proof fn restored_word_shows_what_is_settled(word: [Placed], traces: [Trace]) {
-  spec text = as_restored(word, traces)
-  claim outside_brackets(text) == settled_in(word, traces).map(placed => placed.letter)
+pub proof fn restored_word_shows_what_is_settled(reading: [Sign], count: Int, traces: [Trace]) {
+  require 0 <= count <= reading.size
+
+  spec text = as_restored(reading, count, traces)
+  claim outside_brackets(text) == seen_letters(reading, count, traces)
   claim not is_inside_brackets(text)
   claim if text.last() == ']' { is_inside_brackets(text[..text.size - 1]) }
 
-  if word.last() is some(last) {
-    restored_word_shows_what_is_settled(word[..word.size - 1], traces)
-    before = as_restored(word[..word.size - 1], traces)
-    reads_on(before, last.letter)
+  if reading.get(count - 1) is some(last) {
+    restored_word_shows_what_is_settled(reading, count - 1, traces)
+    before = as_restored(reading, count - 1, traces)
+    reads_on(before, last)
     reads_past(if before.last() == ']' { before[..before.size - 1] } else { before + ['['] }, [
-      last.letter,
+      last,
     ])
   }
 }
