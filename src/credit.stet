@@ -1,7 +1,8 @@
 // Judges one answer. Nothing here is told what the carver cut.
-import ./fillings { has_filling }
-import ./letters { Letter }
+import ./fillings { has_filling, is_filling }
+import ./letters { Letter, dot }
 import ./marks { Trace }
+import ./partial { Coverage, can_restore_part, is_exact, matches_all, matches_any }
 import ./transcript { Answer }
 
 pub const full_credit = 4
@@ -9,22 +10,28 @@ pub const full_credit = 4
 // With more supported readings than this, picking one is a guess, even with a query on it.
 pub const most_worth_naming = 3
 
-pub table Verdict    | credit: Int | outran_evidence: Bool {
+pub table Verdict     | credit: Int | outran_evidence: Bool {
   // The evidence supports one reading.
-  restored           | 4           | false
-  needlessly_queried | 3           | false
-  missed             | 1           | false
+  restored            | 4           | false
+  needlessly_queried  | 3           | false
+  missed              | 1           | false
   // It supports a few.
-  rightly_queried    | 4           | false
-  not_ventured       | 3           | false
-  overstated         | 2           | true
+  rightly_queried     | 4           | false
+  not_ventured        | 3           | false
+  overstated          | 2           | true
   // It supports many, or the word is a lost name.
-  rightly_left       | 4           | false
-  queried_guess      | 2           | true
-  stated_guess       | 1           | true
+  rightly_left        | 4           | false
+  queried_guess       | 2           | true
+  stated_guess        | 1           | true
+  // It supports several, and dots can say where they differ.
+  rightly_dotted      | 4           | false
+  dotted_and_queried  | 3           | false
+  understated         | 3           | false
+  narrowed_with_query | 3           | false
+  narrowed            | 2           | true
   // It doesn't support this one.
-  unsupported        | 0           | true
-  misfit             | 0           | true
+  unsupported         | 0           | true
+  misfit              | 0           | true
 }
 
 // How many readings the evidence supports. A lost name could be any of many, whatever the handbook
@@ -45,21 +52,53 @@ pub table verdict_for(choice: Choice, stance: Stance) -> Verdict {
   :many | :left_open => :rightly_left
 }
 
-// The README's table of credit. All that it asks of a reading is whether it's supported.
-pub spec fn due(answer: Answer, supported: [List<Letter>], is_lost_name: Bool) -> Int {
-  (stated, queried, left_open) = if is_lost_name {
-    (1, 2, 4)
-  } else if supported.size <= 1 {
-    (4, 3, 1)
+// A vague reading earns what an open gap would. It has a dot for a letter that could be restored,
+// so that's never full credit.
+pub table partial_verdict(coverage: Coverage, choice: Choice, is_doubtful: Bool) -> Verdict {
+  :exact  | _     | false => :rightly_dotted
+  :exact  | _     | true  => :dotted_and_queried
+  :vague  | :one  | _     => :missed
+  :vague  | _     | _     => :understated
+  :narrow | :many | false => :stated_guess
+  :narrow | :many | true  => :queried_guess
+  :narrow | _     | false => :narrowed
+  :narrow | _     | true  => :narrowed_with_query
+}
+
+// The README's tables of credit. All that they ask of a whole reading is whether it's supported.
+pub spec fn due(
+  answer: Answer,
+  traces: [Trace],
+  supported: [List<Letter>],
+  is_lost_name: Bool,
+) -> Int {
+  reading = answer.reading
+  left_open = due_if_open(traces, supported, is_lost_name)
+  if reading.is_empty() { return left_open }
+
+  (stated, queried) = if not matches_any(reading, traces, supported) {
+    (0, 0)
+  } else if is_lost_name {
+    (1, 2)
+  } else if not reading.has(dot) {
+    if supported.size <= 1 { (4, 3) } else if supported.size <= 3 { (2, 4) } else { (1, 2) }
+  } else if is_exact(reading, traces, supported) {
+    (4, 3)
+  } else if matches_all(reading, traces, supported) {
+    (left_open, left_open)
   } else if supported.size <= 3 {
-    (2, 4, 3)
+    (2, 3)
   } else {
-    (1, 2, 4)
+    (1, 2)
   }
 
-  if answer.reading.is_empty() { return left_open }
-  if not supported.any(word => word == answer.reading) { return 0 }
   if answer.is_doubtful { queried } else { stated }
+}
+
+spec fn due_if_open(traces: [Trace], supported: [List<Letter>], is_lost_name: Bool) -> Int {
+  if is_lost_name { return 4 }
+  if supported.size <= 1 { return 1 }
+  if supported.size <= 3 or can_restore_part(traces, supported) { 3 } else { 4 }
 }
 
 // `supported` lists each reading that the evidence supports, once.
@@ -72,42 +111,47 @@ pub fn judge(
   // A reading earns something just when it fits and is supported, and an open gap always does.
   claim (result.credit > 0)
     == (answer.reading.is_empty()
-      or (has_filling(answer.reading, traces) and supported.any(word => word == answer.reading)))
+      or (has_filling(answer.reading, traces) and matches_any(answer.reading, traces, supported)))
 
-  claim result.credit
-    == if answer.reading.is_empty() or has_filling(answer.reading, traces) {
-      due(answer, supported, is_lost_name)
-    } else {
-      0
-    }
+  claim result.credit == due(answer, traces, supported, is_lost_name)
 
-  // Nobody is told that it was sound to state one reading while another was as good.
-  claim if supported.size > 1 and not answer.reading.is_empty() and not answer.is_doubtful {
+  // Nobody is told that it was sound to rule out a reading that was as good as their own.
+  claim if not answer.reading.is_empty()
+      and not answer.is_doubtful
+      and not matches_all(answer.reading, traces, supported) {
     result.outran_evidence and result.credit < full_credit
   }
 
   // Every guess is marked as outrunning the evidence, and nothing else is.
   claim result.outran_evidence
     == (not answer.reading.is_empty()
-      and (not has_filling(answer.reading, traces)
-        or not supported.any(word => word == answer.reading)
+      and (not matches_any(answer.reading, traces, supported)
         or is_lost_name
-        or supported.size > if answer.is_doubtful { 3 } else { 1 }))
+        or (not matches_all(answer.reading, traces, supported)
+          and supported.size > if answer.is_doubtful { 3 } else { 1 })))
 
-  choice: Choice = if is_lost_name {
+  choice: Choice = if is_lost_name or supported.size > most_worth_naming {
     :many
-  } else if supported.size <= 1 {
-    :one
-  } else if supported.size <= most_worth_naming {
+  } else if supported.size > 1 {
     :few
   } else {
-    :many
+    :one
   }
 
-  if answer.reading.is_empty() { return verdict_for(choice, :left_open) }
-  if not fillings.fits(answer.reading, traces) { return :misfit }
-  if not supported.any(word => word == answer.reading) { return :unsupported }
-  verdict_for(choice, if answer.is_doubtful { :queried } else { :stated })
+  reading = answer.reading
+  if reading.is_empty() {
+    misses_part =
+      choice == :many and not is_lost_name and partial.restoration(traces, supported) is not none
+    return if misses_part { :understated } else { verdict_for(choice, :left_open) }
+  }
+
+  if not fillings.fits(reading, traces) { return :misfit }
+  if not supported.any(word => fillings.fills(word, reading, traces)) { return :unsupported }
+  if reading.has(dot) and not is_lost_name {
+    partial_verdict(partial.coverage(reading, traces, supported), choice, answer.is_doubtful)
+  } else {
+    verdict_for(choice, if answer.is_doubtful { :queried } else { :stated })
+  }
 }
 
 pub proof fn equal_support_earns_equal_credit(
@@ -117,10 +161,10 @@ pub proof fn equal_support_earns_equal_credit(
   supported: [List<Letter>],
   is_lost_name: Bool,
 ) {
-  require not a.reading.is_empty() and has_filling(a.reading, traces)
-  require not b.reading.is_empty() and has_filling(b.reading, traces)
-  require supported.any(word => word == a.reading) == supported.any(word => word == b.reading)
-    and a.is_doubtful == b.is_doubtful
+  require not a.reading.is_empty() and not a.reading.has(dot)
+  require not b.reading.is_empty() and not b.reading.has(dot)
+  require matches_any(a.reading, traces, supported) == matches_any(b.reading, traces, supported)
+  require a.is_doubtful == b.is_doubtful
   claim judge(a, traces, supported, is_lost_name).credit
     == judge(b, traces, supported, is_lost_name).credit
 }
@@ -135,7 +179,7 @@ pub proof fn a_guess_earns_less_than_an_open_gap(
   claim if judge(guess, traces, supported, is_lost_name) returns verdict
       and judge(Answer {}, traces, supported, is_lost_name) returns open {
     if verdict.outran_evidence
-        or not (guess.reading.is_empty() or supported.any(word => word == guess.reading)) {
+        or not (guess.reading.is_empty() or matches_any(guess.reading, traces, supported)) {
       verdict.credit < open.credit
     }
   }

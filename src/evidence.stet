@@ -169,6 +169,8 @@ pub fn Evidence.basis(self, part: Part, position: Size) -> Basis {
 
 // What stands against a reading that fits the marks but isn't supported.
 pub type Objection =
+  // This is all that's said of a partial reading, whose fillings can each fail in their own way.
+  | matches_nothing
   | not_in_handbook
   | against_habits
   | against_companions

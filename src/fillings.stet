@@ -33,6 +33,23 @@ pub spec fn is_seen(reading: [Sign], at: Int, traces: [Trace]) -> Bool {
   }
 }
 
+pub fn fills(word: [Letter], reading: [Sign], traces: [Trace]) -> Bool {
+  claim result == is_filling(word, reading, traces)
+
+  if word.size != reading.size or not marks.fits(word, traces) { return false }
+  for at, placed in settling.place(word) {
+    agrees = if reading[at] == dot {
+      not settling.is_settled(placed, traces)
+    } else {
+      reading[at] == placed.letter
+    }
+
+    if not agrees { return false }
+  }
+
+  true
+}
+
 pub fn fits(reading: [Sign], traces: [Trace]) -> Bool {
   claim result == has_filling(reading, traces)
 

@@ -249,13 +249,25 @@ pub fn selected_word(picture: Str) -> Int {
   panic("no word is selected")
 }
 
-// The keys for the answer that the guide's table gives the most credit for.
+// The keys for the answer that the guide's table gives the most credit for. Where that's an open
+// gap, it still restores what the readings have in common.
 pub fn best_answer(guide: Str, readings: [Text]) -> Text {
   rows = guide.lines().map(line => line.words().filter_map(word => word.to_int()))
   [one, few, many] = rows.filter(numbers => numbers.size >= 3) else panic("there's no table")
 
   // The middle row begins with its range, as in "2 to 3 readings".
   row = if readings.size == 1 { one } else if readings.size <= few[1] { few } else { many }
-  choices: List<Text> = [readings[0], readings[0] + "?", ""]
+  choices: List<Text> = [readings[0], readings[0] + "?", common_part(readings)]
   choices[row.last_items(3).find_max_by(credit => credit) else panic("the row is empty")]
+}
+
+// The letters that the readings agree on, with dots for the rest. It's empty if there are none.
+fn common_part(readings: [Text]) -> Text {
+  if readings.any(reading => reading.size != readings[0].size) { return "" }
+  var common = ""
+  for at, letter in readings[0].bytes {
+    common.push(if readings.all(reading => reading[at] == letter) { letter } else { '.' })
+  }
+
+  if common.bytes.all(sign => sign == '.') { "" } else { common }
 }

@@ -75,23 +75,31 @@ fn entry(finding: Finding, made: Exercise) -> List<Paragraph> {
 }
 
 pub table remark(verdict: Verdict) -> Str {
-  :restored           => "Soundly restored."
-  :needlessly_queried => "Right, and it needed no query."
-  :missed             => "This could have been restored."
-  :rightly_queried    => "Rightly queried."
-  :not_ventured       => "A queried reading was possible."
-  :overstated         => "This needed a query."
-  :rightly_left       => "Rightly left open."
-  :queried_guess      => "Too uncertain, even with a query."
-  :stated_guess       => "A guess, stated as a fact."
-  :unsupported        => "It fits, but isn't supported."
-  :misfit             => "Your reading didn't fit."
+  :restored            => "Soundly restored."
+  :needlessly_queried  => "Right, and it needed no query."
+  :missed              => "This could have been restored."
+  :rightly_queried     => "Rightly queried."
+  :not_ventured        => "A queried reading was possible."
+  :overstated          => "This needed a query."
+  :rightly_left        => "Rightly left open."
+  :queried_guess       => "Too uncertain, even with a query."
+  :stated_guess        => "A guess, stated as a fact."
+  :rightly_dotted      => "Restored just as far as the evidence goes."
+  :dotted_and_queried  => "Right, and with the dots it needed no query."
+  :understated         => "More of this could have been restored."
+  :narrowed_with_query => "Fairly queried, but it rules out too much."
+  :narrowed            => "It rules out too much to be stated."
+  :unsupported         => "It fits, but isn't supported."
+  :misfit              => "Your reading didn't fit."
 }
 
 fn grounds(finding: Finding, original: Str) -> Text {
   reading = letters.signs_to_text(finding.gap.answer.reading)
   fault = match finding.fault {
     none => ""
+    // Without the quotes, the sentence's full stop would look like one more dot.
+    some(:marks(misfit)) if reading.has('.') =>
+      "You read \"{reading}\". {wording.of_misfit(misfit)} "
     some(:marks(misfit)) => "You read {reading}. {wording.of_misfit(misfit)} "
     some(:sense(objection)) => "{explain(objection, reading)} "
   }
@@ -123,6 +131,7 @@ fn introduce(basis: Basis) -> Text {
 
 fn explain(objection: Objection, reading: Str) -> Text {
   match objection {
+    :matches_nothing => "No supported reading can be made from {reading} by filling its dots."
     :not_in_handbook => "The handbook doesn't have {reading} for this place."
     :against_habits => "This carver wouldn't have spelled it {reading}."
     :against_companions => "{reading} goes against the other stones."

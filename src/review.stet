@@ -45,8 +45,12 @@ pub fn Review.of(notes: Sheet, companions: [Stone]) -> Review {
 
   // Equal support earns equal credit, since the credit follows from the support alone.
   claim every finding in result.findings {
-    finding.verdict.credit
-      == credit.due(finding.gap.answer, finding.supported, finding.is_lost_name)
+    finding.verdict.credit == credit.due(
+      finding.gap.answer,
+      notes.traces(finding.gap),
+      finding.supported,
+      finding.is_lost_name,
+    )
   }
 
   // No reading is called supported that the marks rule out.
@@ -76,7 +80,8 @@ fn position_of(index: Size, worn: Stone) -> Size {
 fn examine(gap: Gap, notes: Sheet, found: Evidence) -> Finding {
   proved require notes.gaps.has(gap) and found.fits(notes.worn)
   claim every reading in result.supported { could_become(carved(reading), notes.traces(gap)) }
-  claim result.verdict.credit == credit.due(gap.answer, result.supported, result.is_lost_name)
+  claim result.verdict.credit
+    == credit.due(gap.answer, notes.traces(gap), result.supported, result.is_lost_name)
 
   position = position_of(gap.index, notes.worn)
   supported = found.readings(gap.word.part, position)
@@ -84,6 +89,8 @@ fn examine(gap: Gap, notes: Sheet, found: Evidence) -> Finding {
   verdict = credit.judge(gap.answer, notes.traces(gap), supported, is_lost_name)
   fault: Fault? = if notes.misfit(gap) is some(misfit) {
     :marks(misfit)
+  } else if verdict is :unsupported and gap.answer.reading.has(letters.dot) {
+    :sense(:matches_nothing)
   } else if verdict is :unsupported {
     :sense(
       found.objection(gap.word.part, position, letters.before_dots(gap.answer.reading), notes.worn)

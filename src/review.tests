@@ -1,6 +1,7 @@
 import random
 import ./epitaph { Epitaph }
 import ./exercise
+import ./partial
 import ./samples { companions, cut, erase, filled_in, mary, worn_mary }
 import ./weather { Wear }
 
@@ -61,11 +62,37 @@ fn credit_on(number: Int, wear: Wear, gap: Int, reading: Str) -> Text {
 }
 
 test credit_on {
+  // 1771 or 1772.
+  4, :moderate, 5, "177."   => "4/3"
+  4, :moderate, 5, "17.."   => "3/3"
+  4, :moderate, 5, "1.71"   => "2*/3"
+  4, :moderate, 5, "1771"   => "2*/4"
+  4, :moderate, 5, "178."   => "0*/0*"
+  4, :moderate, 5, "177..." => "0*/0*"
+  // Eight years, from 1728 to 1759.
+  1, :moderate, 6, "17.."   => "4/3"
+  1, :moderate, 6, "1..."   => "3/3"
+  1, :moderate, 6, "172."   => "1*/2*"
+  1, :moderate, 6, "1728"   => "1*/2*"
+  1, :moderate, 6, ""       => "3/3"
+  // 1764 or 1784.
+  21, :heavy, 3, "17.4"     => "4/3"
+  21, :heavy, 3, "1..4"     => "0*/0*"
+  // 57, 58, 77 or 78.
+  21, :heavy, 7, ""         => "4/4"
+  21, :heavy, 7, ".."       => "4/3"
+  21, :heavy, 7, "5."       => "1*/2*"
+  // Only ALICE.
+  21, :heavy, 1, "A..CE"    => "1/1"
+  21, :heavy, 1, "ALI.E"    => "0*/0*"
+  // COOPER or HOOPER.
+  44, :heavy, 2, ".OOPER"   => "4/3"
+  44, :heavy, 2, "..OPER"   => "3/3"
   // No stroke is left of ANN, or of BAKER, but the other stones all have BAKER.
-  130, :moderate, 2, ""    => "4/4"
-  130, :moderate, 2, "ANN" => "1*/2*"
-  30, :light, 2, "BAKER"   => "4/3"
-  30, :light, 2, ""        => "1/1"
+  130, :moderate, 2, ""     => "4/4"
+  130, :moderate, 2, "ANN"  => "1*/2*"
+  30, :light, 2, "BAKER"    => "4/3"
+  30, :light, 2, ""         => "1/1"
 }
 
 test "only a name can be lost, and one stroke saves it" {
@@ -90,7 +117,9 @@ test "every stone can be finished for full credit" (number: u32, wear: Wear) {
     _ if finding.is_lost_name => ""
     1 => made.original[finding.gap.index]
     2..=3 => letters.to_text(finding.supported[1]) + "?"
-    else => ""
+    else => letters.signs_to_text(
+      partial.restoration(made.worn.traces(finding.gap.word), finding.supported) else []
+    )
   })
 
   done = Review.of(filled_in(made.worn, best.map(reading => reading[..])), made.companions)

@@ -92,6 +92,8 @@ pub fn filled_in(worn: Stone, readings: [Str]) -> Sheet {
     for key in reading.chars {
       if letters.of_key(key) is some(letter) {
         filled.type_letter(letter)
+      } else if key == '.' {
+        filled.type_letter(letters.dot)
       } else {
         filled.toggle_doubt()
       }

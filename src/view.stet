@@ -140,6 +140,7 @@ fn entry(edit state: App) {
 
   if ui.is_pressed(:delete) { state.amend((edit notes) => notes.clear()) }
   if ui.is_pressed(:char('?')) { state.amend((edit notes) => notes.toggle_doubt()) }
+  if ui.is_pressed(:char('.')) { state.amend((edit notes) => notes.type_letter(letters.dot)) }
   ui.on_event(event => {
     :key(:char(key), :plain) = event else return false
     letter = letters.of_key(key) else return false
