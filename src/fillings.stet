@@ -96,6 +96,21 @@ pub fn starts(reading: [Sign], traces: [Trace]) -> List<List<Size>> {
   })
 }
 
+// The letters whose places are known: those before the first dot, whether or not they fit, and each
+// later one that all of the fillings put in one place.
+pub fn placed_letters(reading: [Sign], traces: [Trace]) -> List<Placed> {
+  var placed = settling.place(letters.before_dots(reading))
+  first_dot = reading.find(dot) else return placed
+  columns = starts(reading, traces)
+  for at in first_dot..reading.size {
+    if Letter.of(reading[at]) is some(letter) and columns[at] is [start] {
+      placed.push(Placed { letter, start })
+    }
+  }
+
+  placed
+}
+
 // For each sign, whether it's read from the stone rather than supposed.
 pub fn seen_signs(reading: [Sign], traces: [Trace]) -> List<Bool> {
   claim result.size == reading.size

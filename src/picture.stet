@@ -1,7 +1,8 @@
 // Draws a stone. What's seen is solid and what's supposed is dotted, like chalk, so the two can be
 // told apart without colour.
 import extra/tui { Frame, Style }
-import ./letters { Cut, Letter, band_count }
+import ./fillings
+import ./letters { Cut, Letter, Sign, band_count }
 import ./marks { Spot }
 import ./sheet { Sheet }
 import ./stone { Stone, Word }
@@ -74,10 +75,7 @@ pub fn lettering(word: [Letter]) -> List<Text> {
 // The worn stone, with the readings chalked on it and a bar on each side of the selected gap.
 pub fn of_sheet(notes: Sheet) -> Frame {
   var frame = of_stone(notes.worn)
-  for gap in notes.gaps {
-    chalk(edit frame, notes.worn, gap.word, letters.before_dots(gap.answer.reading))
-  }
-
+  for gap in notes.gaps { chalk(edit frame, notes.worn, gap.word, gap.answer.reading) }
   selected = notes.current().word
   for column in selected.stops() {
     for band in 0..band_count {
@@ -98,12 +96,15 @@ pub fn of_selected_line(notes: Sheet) -> Frame {
 
 // Chalk goes only on worn cells, and never hides a surviving stroke. Where the reading clashes with
 // the stone, a stroke turns red and smooth stone gets a cross.
-fn chalk(edit frame: Frame, face: Stone, word: Word, reading: [Letter]) {
+fn chalk(edit frame: Frame, face: Stone, word: Word, reading: [Sign]) {
   traces = face.traces(word)
-  for x, column in letters.carve(reading).first_items(traces.size) {
-    for band, cut in column {
-      (text, style) = chalked(traces[x][band], cut)
-      put_cell(edit frame, word.start + x, word.line, band, text, style)
+  for placed in fillings.placed_letters(reading, traces) {
+    columns = letters.shape(placed.letter)
+    for x in placed.start..min(placed.start + columns.size, traces.size) {
+      for band, cut in columns[x - placed.start] {
+        (text, style) = chalked(traces[x][band], cut)
+        put_cell(edit frame, word.start + x, word.line, band, text, style)
+      }
     }
   }
 }

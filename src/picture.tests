@@ -18,6 +18,30 @@ test "a reading is dotted where it's supposed, and solid where it's seen" {
     == ["┃ █▄ ▄█ ⣤⠛⠛⣤·⣿⠛⠛⣤ █ █ ┃", "┃ █ ▀ █ ⣿⠛⠛⣿·⣿⠛⣿·  █  ┃", "┃ ▀   ▀ ⠛··⠛·⠛··⠛  ▀  ┃"]
 }
 
+test "a dot isn't chalked, and the letters on either side of it are" {
+  expect forename_rows(of_sheet(filled_in(worn_mary(), ["ma.y", "", ""])))
+    == ["┃ █▄ ▄█ ⣤⠛⠛⣤·░░░░ █ █ ┃", "┃ █ ▀ █ ⣿⠛⠛⣿·░░░░  █  ┃", "┃ ▀   ▀ ⠛··⠛·░░░░  ▀  ┃"]
+  expect forename_rows(of_sheet(filled_in(worn_mary(), ["m.ry", "", ""])))
+    == ["┃ █▄ ▄█ ░░░░░⣿⠛⠛⣤ █ █ ┃", "┃ █ ▀ █ ░░░░░⣿⠛⣿·  █  ┃", "┃ ▀   ▀ ░░░░░⠛··⠛  ▀  ┃"]
+}
+
+test "a letter after a dot isn't chalked if it has several places, or none" {
+  expect forename_rows(of_sheet(filled_in(worn_mary(), [each("m.i.y", "m.rt"), "", ""])))
+    == forename_rows(of_sheet(Sheet.new(worn_mary())))
+}
+
+test ".OOPER is chalked like COOPER, and the stone under its dot is left as it was" {
+  worn = exercise.invent(44, :heavy).worn
+  word = Sheet.new(worn).gaps[1].word
+  row = 1 + word.line * band_count + each(0..band_count)
+  [open, dots, whole] = ["", ".ooper", "cooper"].map(reading => {
+    of_sheet(filled_in(worn, ["", reading])).text().lines()[row].char_list()
+  }) else panic("there are three readings")
+
+  first_o = 1 + word.start + 5
+  expect dots == open[..first_o] + whole[first_o..] and dots != open and dots != whole
+}
+
 test "a wrong reading hides no stroke, and stays inside its gap" {
   expect forename_rows(of_sheet(filled_in(worn_mary(), ["wwww", "", ""])))
     == ["┃ █▄ ▄█ ⣿···⣿·⣿·· █ █ ┃", "┃ █×▀×█ ⣿⣤⠛⣤⣿·⣿⣤⠛××█××┃", "┃ ▀   ▀ ⠛···⠛·⠛·· ×▀× ┃"]
@@ -51,4 +75,19 @@ test "no reading changes what looks cut, smooth or worn" (number: u32, wear: Wea
   }
 
   expect surface_shown(of_sheet(notes)) == surface_shown(of_sheet(Sheet.new(worn)))
+}
+
+test "nor does a partial reading" (number: u32, wear: Wear) {
+  made = exercise.invent(number, wear)
+  var rng = random.new(number), notes = Sheet.new(made.worn)
+  for _ in 0..notes.gaps.size {
+    for sign in samples.signs(made.original[notes.current().index]) {
+      notes.type_letter(if rng.chance(0.3) { letters.dot } else { sign })
+    }
+
+    notes.move(1)
+  }
+
+  expect surface_shown(of_sheet(notes)) == surface_shown(of_sheet(Sheet.new(made.worn)))
+  expect not of_sheet(notes).text().contains("×")
 }
