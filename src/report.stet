@@ -114,11 +114,20 @@ fn grounds(finding: Finding, original: Str) -> Text {
 }
 
 fn advice(finding: Finding) -> Text {
-  if finding.is_lost_name {
-    " No stroke survives, and no list holds every name, so width alone can't give a name."
-  } else {
-    ""
+  var text = ""
+  if finding.excluded is some(word) {
+    text.add(" Your reading excludes {letters.to_text(word)}, which is as well supported.")
   }
+
+  if finding.suggested is some(written) {
+    text.add(" What they have in common is written {written}.")
+  }
+
+  if finding.is_lost_name {
+    text.add(" No stroke survives, and no list holds every name, so width alone can't give a name.")
+  }
+
+  text
 }
 
 fn introduce(basis: Basis) -> Text {

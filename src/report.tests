@@ -1,3 +1,4 @@
+import ./epitaph { Epitaph }
 import ./samples { erase, filled_in, mary_exercise }
 import ./weather { Wear }
 
@@ -30,7 +31,8 @@ test "a review has the transcript, and then the guesses that outran the evidence
       0/4  [39](?), line 5. It fits, but isn't supported.
            39 doesn't agree with the other dates. As the dates must add up to a
            death from 1760 to 1800, the marks allow 58 and 59 equally. The carver
-           cut 59, but you couldn't have known.
+           cut 59, but you couldn't have known. What they have in common is
+           written [5.].
 
     Answers that kept within it
       4/4  M[AR]Y, line 2. Soundly restored.
@@ -83,4 +85,38 @@ test "the review of a lost name lists the handbook's names, and says that they a
   text = reported_gap(130, :moderate, 2, each("", "ann"))
   expect text.contains("the marks allow only ANN. No stroke survives")
   expect text.contains("width alone can't give a name.")
+}
+
+test "the review shows the partial reading that would have restored a letter" {
+  expect reported_gap(1, :moderate, 6, each("", "1...", "172.", "1728?", "1"))
+    .contains("What they have in common is written [17..].")
+  expect reported_gap(44, :heavy, 2, "cooper?").contains("is written [.O]OPER.")
+}
+
+test "it isn't shown if it was given, or if it restores no letter" {
+  expect not reported_gap(1, :moderate, 6, each("17..", "17..?")).contains("is written [17..]")
+  expect not reported_gap(21, :heavy, 3, "").contains("is written")
+}
+
+test "nor is it shown for a lost name" {
+  var made = mary_exercise()
+  made.worn = samples.cut(Epitaph { ..samples.mary, surname: "COOPER" })
+  erase(edit made.worn, 4, 0, 25)
+  expect reported([], made).contains("[.OOPE]R")
+  erase(edit made.worn, 4)
+  expect reported([], made).contains("HOOPER") and not reported([], made).contains(".OOPE")
+}
+
+test "a partial reading that matches only some is told of one that it excludes" {
+  expect reported_gap(4, :moderate, 5, "1.71").contains("Your reading excludes 1772,")
+  expect not reported_gap(4, :moderate, 5, each("177.", "17..", "178.", "1771"))
+    .contains("excludes")
+}
+
+test "a partial reading that earns nothing is told why" {
+  expect reported_gap(4, :moderate, 5, "178.")
+    .contains("It fits, but isn't supported. No supported reading can be made from 178. by")
+  expect reported_gap(21, :heavy, 3, "1..4").contains(
+    `0/4 17[---]4, line 4. Your reading didn't fit. You read "1..4". It has a dot where the letter can be read.`
+  )
 }

@@ -1,11 +1,13 @@
 // Sets a finished sheet against the evidence.
 import ./credit { Verdict }
 import ./evidence { Basis, Evidence, Objection, Proposal }
-import ./letters { Letter, carved }
-import ./marks { Misfit, could_become }
+import ./fillings
+import ./letters { Letter, Sign, carved }
+import ./marks { Misfit, Trace, could_become }
+import ./partial
 import ./sheet { Gap, Sheet }
 import ./stone { Stone }
-import ./transcript
+import ./transcript { Answer }
 
 // Why a reading earned nothing.
 pub type Fault = marks(Misfit) | sense(Objection)
@@ -19,6 +21,10 @@ pub data Finding {
   basis: Basis,
   verdict: Verdict,
   fault: Fault?,
+  // A supported reading that the learner's partial one leaves out, though it matches others.
+  excluded: List<Letter>?,
+  // The partial reading that would have restored a letter, as it would have been written.
+  suggested: Text?,
 }
 
 pub data Review {
@@ -107,7 +113,24 @@ fn examine(gap: Gap, notes: Sheet, found: Evidence) -> Finding {
     basis: found.basis(gap.word.part, position),
     verdict,
     fault,
+    excluded: excluded_by(gap.answer.reading, notes.traces(gap), supported),
+    suggested: if is_lost_name {
+      none
+    } else {
+      suggestion(gap.answer.reading, notes.traces(gap), supported)
+    },
   }
+}
+
+fn excluded_by(reading: [Sign], traces: [Trace], supported: [List<Letter>]) -> List<Letter>? {
+  if not reading.has(letters.dot) { return none }
+  if not supported.any(word => fillings.fills(word, reading, traces)) { return none }
+  supported.first_where(word => not fillings.fills(word, reading, traces))
+}
+
+fn suggestion(given: [Sign], traces: [Trace], supported: [List<Letter>]) -> Text? {
+  reading = try partial.restoration(traces, supported)
+  if reading == given { none } else { transcript.of_word(Answer { reading }, traces) }
 }
 
 fn clashes_among(findings: [Finding], worn: Stone, found: Evidence) -> List<List<List<Letter>>> {

@@ -95,6 +95,19 @@ test credit_on {
   30, :light, 2, ""         => "1/1"
 }
 
+fn written_on(number: Int, wear: Wear, gap: Int, reading: Str) -> Text {
+  finding_on(number, wear, gap, reading).written
+}
+
+test written_on {
+  4, :moderate, 5, "177."  => "[177.]"
+  1, :moderate, 6, "17..?" => "[17..](?)"
+  21, :heavy, 3, "17.4"    => "17[.]4"
+  21, :heavy, 7, ".."      => "[..]"
+  21, :heavy, 1, "A..CE"   => "[A..]CE"
+  44, :heavy, 2, ".OOPER"  => "[.O]OPER"
+}
+
 test "only a name can be lost, and one stroke saves it" {
   var face = cut(mary)
   first_worn_column = each(0, 1)
