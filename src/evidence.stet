@@ -1,7 +1,7 @@
 // Works out which readings the evidence supports. It's given only what the learner can see.
 import ./hand { Hand }
 import ./handbook { Part, age_position, death_year_position }
-import ./letters { Letter, carved }
+import ./letters { Letter, Sign, carved }
 import ./marks { could_become }
 import ./stone { Stone }
 import ./workshop { Workshop }
@@ -124,14 +124,14 @@ pub fn Evidence.is_lost_name(self, part: Part, traces: [marks.Trace]) -> Bool {
   part == :forename or (part == :surname and not @workshop.shared.has(part))
 }
 
-// A reading of the word at this position in a part.
-pub data Proposal { part: Part, position: Size, reading: List<Letter> }
+// A reading of the word at this position in a part, and the supported readings that it matches.
+pub data Proposal { part: Part, position: Size, reading: List<Sign>, matches: List<List<Letter>> }
 
-// Whether one carver could have cut all of these, on one stone.
+// Whether one carver could have cut a match of each of these, on one stone.
 pub fn Evidence.allows_together(self, proposals: [Proposal]) -> Bool {
   @by_hand.any(accounts => Part.all.all(part => {
     in_part = proposals.filter(proposal => proposal.part == part)
-    accounts[part].any(account => in_part.all(word => account[word.position] == word.reading))
+    accounts[part].any(account => in_part.all(word => word.matches.has(account[word.position])))
   }))
 }
 

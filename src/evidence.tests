@@ -71,12 +71,19 @@ test "with every figure lost, only the workshop's years are left" {
   expect years.size == 41 and years[0] == "1760" and years[40] == "1800"
 }
 
+fn figure_at(position: Size, digits: Str) -> Proposal {
+  Proposal {
+    part: :dates,
+    position,
+    reading: samples.signs(digits),
+    matches: [letters.of_text(digits)],
+  }
+}
+
 test "readings can be supported one by one, and not together" {
   found = weigh(without([born, age]), companions())
-  birth = Proposal { part: :dates, position: 1, reading: letters.of_text("1740") }
-  forty = Proposal { part: :dates, position: 5, reading: letters.of_text("40") }
-  expect found.allows_together([birth, forty])
-  expect not found.allows_together([birth, Proposal { ..forty, reading: letters.of_text("59") }])
+  expect found.allows_together([figure_at(1, "1740"), figure_at(5, "40")])
+  expect not found.allows_together([figure_at(1, "1740"), figure_at(5, "59")])
 }
 
 test "the basis names what narrows a word" {

@@ -3,7 +3,7 @@ import extra/tui { Run }
 import ./credit { Verdict }
 import ./evidence { Basis, Objection }
 import ./exercise { Exercise }
-import ./letters { Letter }
+import ./letters { Sign }
 import ./prose { Paragraph, blank, heading, plain }
 import ./review { Finding, Review }
 import ./sheet { Sheet }
@@ -104,10 +104,11 @@ fn grounds(finding: Finding, original: Str) -> Text {
     some(:sense(objection)) => "{explain(objection, reading)} "
   }
 
+  supported = listed(finding.supported.map(word => letters.to_text(word)))
   readings = if finding.supported.size == 1 {
-    "only {listed(finding.supported)}."
+    "only {supported}."
   } else {
-    "{listed(finding.supported)} equally. The carver cut {original}, but you couldn't have known."
+    "{supported} equally. The carver cut {original}, but you couldn't have known."
   }
 
   "{fault}{introduce(finding.basis)}, the marks allow {readings}{advice(finding)}"
@@ -151,12 +152,13 @@ fn explain(objection: Objection, reading: Str) -> Text {
   }
 }
 
-fn clash(readings: [List<Letter>]) -> Text {
-  "Each of {listed(readings)} is possible, but they can't all be right together."
+fn clash(readings: [List<Sign>]) -> Text {
+  named = listed(readings.map(reading => letters.signs_to_text(reading)))
+  "Each of {named} is possible, but they can't all be right together."
 }
 
-fn listed(readings: [List<Letter>]) -> Text {
-  var words = readings.first_items(most_readings_listed).map(reading => letters.to_text(reading))
+fn listed(readings: [Text]) -> Text {
+  var words = copy readings.first_items(most_readings_listed)
   if readings.size > words.size {
     words.push((readings.size - words.size).with_noun("other", "others"))
   }

@@ -120,3 +120,10 @@ test "a partial reading that earns nothing is told why" {
     `0/4 17[---]4, line 4. Your reading didn't fit. You read "1..4". It has a dot where the letter can be read.`
   )
 }
+
+test "a partial reading clashes if none of its matches could be right" {
+  made = exercise.invent(21, :heavy)
+  expect reported(["", "", "1764", "", "", "", "5."], made)
+    .contains("Each of 1764 and 5. is possible")
+  expect not reported(["", "", "1764", "", "", "", "7."], made).contains("Each of")
+}

@@ -31,7 +31,7 @@ pub data Review {
   findings: List<Finding>,
   // Sets of readings that are each supported, but can't all be right. They keep their credit, since
   // the evidence doesn't say which is the wrong one.
-  clashes: List<List<List<Letter>>>,
+  clashes: List<List<List<Sign>>>,
 }
 
 pub fn Review.of(notes: Sheet, companions: [Stone]) -> Review {
@@ -66,7 +66,7 @@ pub fn Review.of(notes: Sheet, companions: [Stone]) -> Review {
 
   found = evidence.weigh(notes.worn, companions)
   findings = notes.gaps.map(gap => examine(gap, notes, found))
-  Review { findings, clashes: clashes_among(findings, notes.worn, found) }
+  Review { findings, clashes: clashes_among(findings, notes, found) }
 }
 
 pub fn Review.credit(self) -> Int { @findings.sum(finding => finding.verdict.credit) }
@@ -133,14 +133,16 @@ fn suggestion(given: [Sign], traces: [Trace], supported: [List<Letter>]) -> Text
   if reading == given { none } else { transcript.of_word(Answer { reading }, traces) }
 }
 
-fn clashes_among(findings: [Finding], worn: Stone, found: Evidence) -> List<List<List<Letter>>> {
-  proposals = findings
-    .filter(finding => finding.supported.any(word => word == finding.gap.answer.reading))
-    .map(finding => Proposal {
-      part: finding.gap.word.part,
-      position: position_of(finding.gap.index, worn),
-      reading: letters.before_dots(finding.gap.answer.reading),
-    })
+fn clashes_among(findings: [Finding], notes: Sheet, found: Evidence) -> List<List<List<Sign>>> {
+  var proposals = List<Proposal>()
+  for finding in findings {
+    gap = finding.gap
+    reading = gap.answer.reading
+    matches = finding.supported.filter(word => fillings.fills(word, reading, notes.traces(gap)))
+    if matches.is_empty() { continue }
+    position = position_of(gap.index, notes.worn)
+    proposals.push(Proposal { part: gap.word.part, position, reading, matches })
+  }
 
   found.clashes(proposals).map(clash => clash.map(proposal => proposal.reading))
 }

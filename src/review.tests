@@ -41,8 +41,7 @@ test "readings that can't all be right are pointed out" {
   var face = cut(mary)
   erase(edit face, 9)
   erase(edit face, 13)
-  expect reviewed(["1740?", "59?"], face).clashes
-    == [[letters.of_text("1740"), letters.of_text("59")]]
+  expect reviewed(["1740?", "59?"], face).clashes == [[samples.signs("1740"), samples.signs("59")]]
   expect reviewed(["1740?", each("40?", "")], face).clashes.is_empty()
 }
 
@@ -229,7 +228,7 @@ test "a clash is named whenever there is one, and with no reading that it doesn'
 
   done = Review.of(filled_in(worn, choices.map(reading => reading[..])), others)
   for clash in done.clashes {
-    named = done.findings.filter(finding => clash.any(word => word == finding.gap.answer.reading))
+    named = done.findings.filter(finding => clash.has(finding.gap.answer.reading))
     expect not could_be_cut(named, worn, text, others)
     for left_out in named {
       expect could_be_cut(named.filter(finding => finding != left_out), worn, text, others)
@@ -237,7 +236,17 @@ test "a clash is named whenever there is one, and with no reading that it doesn'
   }
 
   rest = done.findings.filter(
-    finding => not done.clashes.any(clash => clash.any(word => word == finding.gap.answer.reading))
+    finding => not done.clashes.any(clash => clash.has(finding.gap.answer.reading))
   )
   expect could_be_cut(rest, worn, text, others)
+}
+
+test "partial figures clash just when no choice of their digits adds up" {
+  var face = cut(mary)
+  for index in [9, 11, 13] { erase(edit face, index) }
+  readings = ["172.", each("178.", "17.0", "1789"), each("3.", "4.", "5.", "7.")]
+  done = reviewed(readings, face)
+  deaths = deaths_that_add_up(readings.map(reading => reading.replace(".", "?")))
+  expect done.findings.all(finding => finding.verdict.credit > 0)
+  expect done.clashes.is_empty() == deaths.any(died => 1760 <= died <= 1800)
 }
