@@ -1,8 +1,9 @@
 // The page that explains the exercise. It's the first thing that the learner sees.
 import ./credit { Choice, Stance, Verdict }
+import ./partial { Coverage }
 import ./prose { Paragraph, blank, heading, plain }
 
-pub fn page() -> List<Paragraph> { whole_readings() + lost_names() }
+pub fn page() -> List<Paragraph> { whole_readings() + dots() + lost_names() }
 
 // This just fills the smallest screen.
 fn whole_readings() -> List<Paragraph> {
@@ -26,7 +27,28 @@ fn whole_readings() -> List<Paragraph> {
     plain(
       "That's your credit, whichever of them the carver cut. A reading that isn't supported earns nothing. A letter that the marks can't settle always goes in brackets, however sure you are."
     ),
-    heading("Lost names have their own credit. Press ↓ to read on."),
+    heading("Dots and lost names have their own credit. Press ↓ to read on."),
+  ]
+}
+
+fn dots() -> List<Paragraph> {
+  [
+    blank(),
+    heading("Dots"),
+    plain(
+      "A full stop types a dot, for exactly one unknown letter or digit. So a year that's 1771 or 1772 is written [177.]. A dot can't stand for a letter that can be read. Such a partial reading fits if it can be filled in to fit, and it matches each supported reading that it can be filled in to give."
+    ),
+    blank(),
+    heading("If it matches                             state it        query it"),
+    partial_row("all, with dots only where they differ", :exact, :few),
+    plain("all, with a dot where they agree        as an open gap  as an open gap", 2),
+    partial_row("only some of two or three", :narrow, :few),
+    partial_row("only some of more", :narrow, :many),
+    plain("none                                    0               0", 2),
+    blank(),
+    plain(
+      "With more than three readings, an open gap earns only {Verdict.understated.credit} if a reading in the first row would put a letter in brackets, as [17..] does."
+    ),
   ]
 }
 
@@ -35,7 +57,7 @@ fn lost_names() -> List<Paragraph> {
     blank(),
     heading("Lost names"),
     plain(
-      "No list holds every name. A forename with no surviving stroke is lost. So is such a surname, unless all three other stones share it. However few names fit, leaving a lost name open earns {Verdict.rightly_left.credit}. A supported name earns {Verdict.stated_guess.credit} stated and {Verdict.queried_guess.credit} queried."
+      "No list holds every name. A forename with no surviving stroke is lost. So is such a surname, unless all three other stones share it. However few names fit, leaving a lost name open earns {Verdict.rightly_left.credit}. A supported name, or a partial reading that matches one, earns {Verdict.stated_guess.credit} stated and {Verdict.queried_guess.credit} queried."
     ),
   ]
 }
@@ -43,4 +65,10 @@ fn lost_names() -> List<Paragraph> {
 fn credit_row(title: Str, choice: Choice) -> Paragraph {
   cells = Stance.all.map(stance => "{credit.verdict_for(choice, stance).credit}".pad_end(16))
   plain(title.pad_end(29) + cells.join("").trim_end(), 2)
+}
+
+fn partial_row(title: Str, coverage: Coverage, choice: Choice) -> Paragraph {
+  stated = credit.partial_verdict(coverage, choice, false).credit
+  queried = credit.partial_verdict(coverage, choice, true).credit
+  plain(title.pad_end(40) + "{stated}".pad_end(16) + "{queried}", 2)
 }

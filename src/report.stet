@@ -21,7 +21,10 @@ fn transcript_lines(notes: Sheet) -> List<Paragraph> {
 pub fn draft(notes: Sheet) -> List<Paragraph> {
   var page = [blank()] + transcript_lines(notes) + [
     blank(),
-    plain("[AB] is restored, (?) is queried, and [---] is left open.", style: styles.muted),
+    plain(
+      "[AB] is restored, [.] is one unknown letter, (?) is queried, [---] is open.",
+      style: styles.muted,
+    ),
     blank(),
   ]
 

@@ -71,7 +71,7 @@ fn page_titles(edit state: App) {
 fn stone_page(edit state: App) {
   show_picture(picture.of_sheet(state.sheet))
   entry(edit state)
-  key_hints("←→ gap   ? query   Del clear   Enter next")
+  key_hints("←→ gap   . unknown   ? query   Del clear   Enter next")
   if ui.is_pressed(:up) { state.move_gap(-1) }
   if ui.is_pressed(:down) { state.move_gap(1) }
 }
@@ -82,7 +82,7 @@ fn lookup_page(edit state: App) {
   show_picture(picture.of_selected_line(state.sheet))
   prose.show("handbook {part.name}", handbook_page.opened_at(part))
   entry(edit state)
-  key_hints("←→ gap   ? query   ↑↓ scroll   Enter next")
+  key_hints("←→ gap   . unknown   ? query   ↑↓ scroll   Enter next")
 }
 
 fn workshop_page(edit state: App) {
@@ -175,15 +175,23 @@ fn standing(state: App) -> Run {
 
   gap = notes.current()
   if gap.answer.reading.is_empty() {
-    return Run { text: "Type the whole word between the bars, or leave it open." }
+    return Run {
+      text: "Type the word between the bars, or leave it open. A dot is an unknown letter.",
+    }
   }
 
   match notes.misfit(gap) {
+    none if gap.answer.reading.has(letters.dot) => Run {
+      text: "It fits the marks. Press ? if it rules out a reading that would do as well.",
+      style: styles.good,
+    }
     none => Run {
       text: "It fits the marks. Press ? if another reading would do as well.",
       style: styles.good,
     }
-    some(:too_short(columns)) => Run { text: wording.of_misfit(:too_short(columns)) }
+    some(misfit) if misfit is :too_short(_) | :dots_fall_short(_) => Run {
+      text: wording.of_misfit(misfit),
+    }
     some(misfit) => Run { text: wording.of_misfit(misfit), style: styles.bad }
   }
 }

@@ -50,6 +50,28 @@ test "the screen says how a reading stands against the marks as it's typed" {
   expect screen_after("l").contains("It leaves out a stroke that survives.")
 }
 
+test "a full stop types a dot, and the smallest screen has room to say how it stands" {
+  to_page = each("", "\t")
+  for (keys, said) in [
+    ("", "A dot is an unknown letter."),
+    ("m.", "With letters that suit the marks, it leaves at least 8 columns empty."),
+    ("m..y", "It fits the marks. Press ? if it rules out a reading that would do as well."),
+    ("m...", "It has a dot where the letter can be read."),
+    ("mary.", "It overruns the gap by at least 2 columns."),
+    ("m.rt", "No letters in place of its dots make it fit."),
+  ] {
+    shown = screen_after(to_page + keys, smallest)
+    expect shown.contains(said) and shown.contains("wide: {keys.upper_ascii()}".trim())
+    expect shown.contains(". unknown") and shown.contains("Esc quit")
+  }
+}
+
+test "Enter goes on from a partial reading only if it fits" {
+  var player = Player { ..Player.new(), state: App.new(exercise.invent(4, :moderate)) }
+  expect player.press(right.repeat(4) + "177...\r").contains("Gap 5 of")
+  expect not player.press("{delete}178.\r").contains("Gap 5 of")
+}
+
 test "Backspace erases a letter, whichever of its two codes the terminal sends" {
   to_page = each("", "\t")
   expect screen_after(to_page + "mary" + each("\x7f", "\x08")) == screen_after(to_page + "mar")
@@ -151,6 +173,7 @@ const some_keys: List<Text> = [
   escape,
   "\x7f",
   "?",
+  ".",
   "y",
   "n",
   "m",
@@ -179,9 +202,12 @@ test "the guide to whole readings fits on one screen, and Enter leaves it" {
 // The words on the screen as one line, without the scroll bar.
 fn running_text(shown: Str) -> Text { shown.replace("┃", " ").words().list().join(" ") }
 
-test "on the smallest screen, the guide leads on to lost names" {
+test "on the smallest screen, the guide leads on to dots and lost names" {
   expect screen_after(back_tab, smallest).contains("Press ↓ to read on.")
   rest = running_text(screen_after(back_tab + down.repeat(30), smallest))
+  expect rest.contains("A full stop types a dot") and rest.contains("an open gap earns only 3")
+  expect rest.contains("only where they differ 4 3")
+    and rest.contains("two or three 2 3 only some of more 1 2")
   expect rest.contains("A forename with no surviving stroke is lost.")
   expect rest.contains("leaving a lost name open earns 4.")
     and rest.contains("1 stated and 2 queried.")
