@@ -3,7 +3,7 @@ import cores
 import ../src/exercise
 import ../src/letters
 import ../src/marks
-import ../src/review { Review }
+import ../src/review { Finding, Review }
 import ../src/sheet { Sheet }
 import ../src/weather { Wear }
 
@@ -20,12 +20,33 @@ fn complaint(number: Int, wear: Wear) -> Text? {
   }
 
   if made.worn.words.all(word => made.worn.read(word) is not none) { return "it has no gap" }
-  for finding in Review.of(Sheet.new(made.worn), made.companions).findings {
+
+  var notes = Sheet.new(made.worn)
+  for finding in Review.of(notes, made.companions).findings {
     cut = made.original[finding.gap.index]
     if not finding.supported.has(letters.of_text(cut)) { return "{cut} isn't supported" }
+    answer_well(edit notes, finding)
+    notes.move(1)
   }
 
-  none
+  done = Review.of(notes, made.companions)
+  if done.credit() < done.possible_credit() { "it can't earn full credit" } else { none }
+}
+
+// Answers the selected gap as the guide teaches.
+fn answer_well(edit notes: Sheet, finding: Finding) {
+  supported = finding.supported
+  is_many = supported.size > 3
+  if finding.is_lost_name or (is_many and supported.any(word => word.size != supported[0].size)) {
+    return
+  }
+
+  for at, letter in supported[0] {
+    differs = is_many and supported.any(word => word[at] != letter)
+    notes.type_letter(if differs { letters.dot } else { letter })
+  }
+
+  if supported.size is 2..=3 { notes.toggle_doubt() }
 }
 
 // Tries the stones from 1 to `last` in every wear, and returns an exit code.
