@@ -1,6 +1,6 @@
 // Judges one answer. Nothing here is told what the carver cut.
-import ./fillings { has_filling, is_filling }
-import ./letters { Letter, dot }
+import ./fillings { has_filling }
+import ./letters { Letter, Sign, dot }
 import ./marks { Trace }
 import ./partial { Coverage, can_restore_part, is_exact, matches_all, matches_any }
 import ./transcript { Answer }
@@ -52,13 +52,12 @@ pub table verdict_for(choice: Choice, stance: Stance) -> Verdict {
   :many | :left_open => :rightly_left
 }
 
-// A vague reading earns what an open gap would. It has a dot for a letter that could be restored,
-// so that's never full credit.
-pub table partial_verdict(coverage: Coverage, choice: Choice, is_doubtful: Bool) -> Verdict {
+// It's none if the reading is judged as an open gap would be.
+pub table partial_verdict(coverage: Coverage, choice: Choice, is_doubtful: Bool) -> Verdict? {
   :exact  | _     | false => :rightly_dotted
   :exact  | _     | true  => :dotted_and_queried
-  :vague  | :one  | _     => :missed
-  :vague  | _     | _     => :understated
+  :vague  | :few  | _     => :understated
+  :vague  | _     | _     => none
   :narrow | :many | false => :stated_guess
   :narrow | :many | true  => :queried_guess
   :narrow | _     | false => :narrowed
@@ -101,6 +100,11 @@ spec fn due_if_open(traces: [Trace], supported: [List<Letter>], is_lost_name: Bo
   if supported.size <= 3 or can_restore_part(traces, supported) { 3 } else { 4 }
 }
 
+// The reading leaves out one that's supported.
+spec fn has_rival(reading: [Sign], traces: [Trace], supported: [List<Letter>]) -> Bool {
+  if reading.has(dot) { not matches_all(reading, traces, supported) } else { supported.size > 1 }
+}
+
 // `supported` lists each reading that the evidence supports, once.
 pub fn judge(
   answer: Answer,
@@ -118,7 +122,7 @@ pub fn judge(
   // Nobody is told that it was sound to rule out a reading that was as good as their own.
   claim if not answer.reading.is_empty()
       and not answer.is_doubtful
-      and not matches_all(answer.reading, traces, supported) {
+      and has_rival(answer.reading, traces, supported) {
     result.outran_evidence and result.credit < full_credit
   }
 
@@ -127,8 +131,8 @@ pub fn judge(
     == (not answer.reading.is_empty()
       and (not matches_any(answer.reading, traces, supported)
         or is_lost_name
-        or (not matches_all(answer.reading, traces, supported)
-          and supported.size > if answer.is_doubtful { 3 } else { 1 })))
+        or (has_rival(answer.reading, traces, supported)
+          and (not answer.is_doubtful or supported.size > 3))))
 
   choice: Choice = if is_lost_name or supported.size > most_worth_naming {
     :many
@@ -140,18 +144,22 @@ pub fn judge(
 
   reading = answer.reading
   if reading.is_empty() {
-    misses_part =
-      choice == :many and not is_lost_name and partial.restoration(traces, supported) is not none
-    return if misses_part { :understated } else { verdict_for(choice, :left_open) }
+    return if is_lost_name { :rightly_left } else { open_verdict(choice, traces, supported) }
   }
 
   if not fillings.fits(reading, traces) { return :misfit }
   if not supported.any(word => fillings.fills(word, reading, traces)) { return :unsupported }
   if reading.has(dot) and not is_lost_name {
     partial_verdict(partial.coverage(reading, traces, supported), choice, answer.is_doubtful)
+      else open_verdict(choice, traces, supported)
   } else {
     verdict_for(choice, if answer.is_doubtful { :queried } else { :stated })
   }
+}
+
+fn open_verdict(choice: Choice, traces: [Trace], supported: [List<Letter>]) -> Verdict {
+  if choice == :many and partial.restoration(traces, supported) is not none { return :understated }
+  verdict_for(choice, :left_open)
 }
 
 pub proof fn equal_support_earns_equal_credit(

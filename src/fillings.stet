@@ -1,5 +1,7 @@
 // How a reading that may have dots can lie on the stone. Letters differ in width, so a dot can
 // leave the places of the letters after it open.
+part proofs/fillings
+
 import ./letters { Letter, Sign, alphabet, carved, dot, shape }
 import ./marks { Misfit, Trace, could_become }
 import ./settling { Placed, marks_settle }
@@ -15,15 +17,26 @@ pub spec fn is_settled_at(word: [Letter], at: Int, traces: [Trace]) -> Bool {
     and marks_settle(Placed { letter: word[at], start: start_of(word, at) }, traces)
 }
 
-// The word fits, and is the reading with an unsettled letter in place of each dot.
-pub spec fn is_filling(word: [Letter], reading: [Sign], traces: [Trace]) -> Bool {
-  word.size == reading.size and could_become(carved(word), traces) and every at in 0..word.size {
+// The word is the reading, with an unsettled letter in place of each dot.
+pub spec fn replaces_dots(word: [Letter], reading: [Sign], traces: [Trace]) -> Bool {
+  word.size == reading.size and every at in 0..word.size {
     if reading[at] == dot { not is_settled_at(word, at, traces) } else { word[at] == reading[at] }
   }
 }
 
+pub spec fn is_filling(word: [Letter], reading: [Sign], traces: [Trace]) -> Bool {
+  could_become(carved(word), traces) and replaces_dots(word, reading, traces)
+}
+
 pub spec fn has_filling(reading: [Sign], traces: [Trace]) -> Bool {
   any word: [Letter] { is_filling(word, reading, traces) }
+}
+
+// Some filling begins the sign with this index at that column.
+pub spec fn can_start_at(reading: [Sign], at: Int, start: Int, traces: [Trace]) -> Bool {
+  any word: [Letter] {
+    is_filling(word, reading, traces) and start_of(word, at) == start
+  }
 }
 
 // The sign with this index is a letter, and it's settled in every filling.
@@ -53,7 +66,9 @@ pub fn fills(word: [Letter], reading: [Sign], traces: [Trace]) -> Bool {
 pub fn fits(reading: [Sign], traces: [Trace]) -> Bool {
   claim result == has_filling(reading, traces)
 
-  ends(reading, 0, traces, settling.settled_letters(traces)).has(traces.size)
+  settled = settling.settled_letters(traces)
+  proof fillings_span_the_gap(reading, traces, settled)
+  ends(reading, 0, traces, settled).has(traces.size)
 }
 
 // Returns none if the reading fits. As with a whole reading, a clash in its first letters is
@@ -61,8 +76,13 @@ pub fn fits(reading: [Sign], traces: [Trace]) -> Bool {
 pub fn misfit(reading: [Sign], traces: [Trace]) -> Misfit? {
   claim (result is none) == has_filling(reading, traces)
 
-  beginning = marks.misfit(letters.before_dots(reading), traces)
-  if not reading.has(dot) { return beginning }
+  first_letters = letters.before_dots(reading)
+  beginning = marks.misfit(first_letters, traces)
+  if not reading.has(dot) {
+    proof whole_reading_fills_itself(first_letters, reading, traces)
+    return beginning
+  }
+
   if fits(reading, traces) { return none }
   if beginning is some(:loses_stroke | :cuts_smooth_stone) { return beginning }
 
@@ -83,17 +103,24 @@ pub fn starts(reading: [Sign], traces: [Trace]) -> List<List<Size>> {
   claim result.size == reading.size
   claim every at in 0..reading.size {
     every start: Size {
-      result[at].has(start) == any word: [Letter] {
-        is_filling(word, reading, traces) and start_of(word, at) == start
-      }
+      result[at].has(start) == can_start_at(reading, at, start, traces)
     }
   }
 
   settled = settling.settled_letters(traces)
-  List.filled_by(reading.size, at => {
-    ends(reading[..at], 0, traces, settled)
-      .filter(start => ends(reading[at..], start, traces, settled).has(traces.size))
-  })
+  List.filled_by(reading.size, at => starts_of_sign(reading, at, traces, settled))
+}
+
+fn starts_of_sign(reading: [Sign], at: Size, traces: [Trace], settled: [Placed]) -> List<Size> {
+  proved require at < reading.size and lists_settled(settled, traces)
+  claim every start: Size {
+    result.has(start) == can_start_at(reading, at, start, traces)
+  } by {
+    halves_join(reading, at, start, traces, settled)
+  }
+
+  ends(reading[..at], 0, traces, settled)
+    .filter(start => ends(reading[at..], start, traces, settled).has(traces.size))
 }
 
 // The letters whose places are known: those before the first dot, whether or not they fit, and each
@@ -119,6 +146,7 @@ pub fn seen_signs(reading: [Sign], traces: [Trace]) -> List<Bool> {
   settled = settling.settled_letters(traces)
   columns = starts(reading, traces)
   List.filled_by(reading.size, at => {
+    proof seen_in_every_place(reading, at, columns[at], traces, settled)
     Letter.of(reading[at]) is some(letter)
       and columns[at].all(start => settled.has(Placed { letter, start }))
   })
@@ -127,16 +155,46 @@ pub fn seen_signs(reading: [Sign], traces: [Trace]) -> List<Bool> {
 // The columns at which these signs can end, if they begin at `start` and no dot stands for a barred
 // letter. There can be billions of fillings, so this follows just the columns that they reach.
 fn ends(signs: [Sign], start: Size, traces: [Trace], barred: [Placed]) -> List<Size> {
+  claim are_ends(result, signs, start, traces, barred)
+
+  prove spans([], signs[..0], start, start, traces, barred)
   var reached: List<Size> = [start]
-  for sign in signs { reached = advance(reached, sign, traces, barred) }
+  for at, sign in signs {
+    invariant are_ends(reached, signs[..at], start, traces, barred)
+
+    prove every end: Size {
+      can_span(signs[..at + 1], start, end, traces, barred)
+        == leads_to(reached, sign, end, traces, barred)
+    } by {
+      one_more_sign(reached, signs[..at + 1], start, end, traces, barred)
+    }
+
+    reached = advance(reached, sign, traces, barred)
+  }
+
   reached
 }
 
 // The columns that one more sign can reach from these, each listed once.
 fn advance(reached: [Size], sign: Sign, traces: [Trace], barred: [Placed]) -> List<Size> {
+  claim every end: Size {
+    result.has(end) == leads_to(reached, sign, end, traces, barred)
+  }
+
   var next = List<Size>()
-  for start in reached {
-    for letter in alphabet {
+  for at, start in reached {
+    invariant every end: Size {
+      next.has(end) == leads_to(reached[..at], sign, end, traces, barred)
+    }
+
+    for tried, letter in alphabet {
+      invariant every end: Size {
+        next.has(end)
+          == (leads_to(reached[..at], sign, end, traces, barred) or any other in alphabet[..tried] {
+            may_stand(sign, other, start, traces, barred) and end == start + shape(other).size
+          })
+      }
+
       if can_stand_for(sign, Placed { letter, start }, traces, barred) {
         next.push_unique(start + shape(letter).size)
       }
@@ -147,6 +205,8 @@ fn advance(reached: [Size], sign: Sign, traces: [Trace], barred: [Placed]) -> Li
 }
 
 fn can_stand_for(sign: Sign, placed: Placed, traces: [Trace], barred: [Placed]) -> Bool {
+  claim result == may_stand(sign, placed.letter, placed.start, traces, barred)
+
   (if sign == dot { not barred.has(placed) } else { sign == placed.letter })
     and traces.slice(placed.start, placed.start + shape(placed.letter).size) is some(under)
     and marks.matches(shape(placed.letter), under)

@@ -41,7 +41,7 @@ fn dots() -> List<Paragraph> {
     blank(),
     heading("If it matches                             state it        query it"),
     partial_row("all, with dots only where they differ", :exact, :few),
-    plain("all, with a dot where they agree        as an open gap  as an open gap", 2),
+    partial_row("all, with a dot where they agree", :vague, :many),
     partial_row("only some of two or three", :narrow, :few),
     partial_row("only some of more", :narrow, :many),
     plain("none                                    0               0", 2),
@@ -68,7 +68,12 @@ fn credit_row(title: Str, choice: Choice) -> Paragraph {
 }
 
 fn partial_row(title: Str, coverage: Coverage, choice: Choice) -> Paragraph {
-  stated = credit.partial_verdict(coverage, choice, false).credit
-  queried = credit.partial_verdict(coverage, choice, true).credit
-  plain(title.pad_end(40) + "{stated}".pad_end(16) + "{queried}", 2)
+  cells = [false, true].map(
+    is_doubtful => match credit.partial_verdict(coverage, choice, is_doubtful) {
+      some(verdict) => "{verdict.credit}".pad_end(16)
+      none => "as an open gap".pad_end(16)
+    }
+  )
+
+  plain(title.pad_end(40) + cells.join("").trim_end(), 2)
 }

@@ -122,6 +122,7 @@ fn can_end_with(letter: Letter, avoided: Placed, traces: [Trace], can_fill: [Boo
 // The letters that can be read from the marks alone, from left to right.
 pub fn settled_letters(traces: [Trace]) -> List<Placed> {
   claim every placed in result { is_unavoidable(placed, traces) }
+  claim every placed: Placed { result.has(placed) == is_found(placed, traces) }
 
   // Whatever was cut here, these are its settled letters, and none is missed.
   claim every cut: [Letter] {

@@ -25,7 +25,7 @@ proof fn still_avoided(last: Letter, avoided: Placed, traces: [Trace], start: In
 }
 
 // What `settled_letters` tests of each letter in each place.
-spec fn is_found(placed: Placed, traces: [Trace]) -> Bool {
+pub spec fn is_found(placed: Placed, traces: [Trace]) -> Bool {
   marks_settle(placed, traces)
     and could_become(
       shape(placed.letter),
