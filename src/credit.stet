@@ -192,3 +192,24 @@ pub proof fn a_guess_earns_less_than_an_open_gap(
     }
   }
 }
+
+// Given a supported reading, full credit goes to stating it, querying it, leaving the gap open, or
+// stating the exact partial reading.
+pub proof fn some_answer_earns_full_credit(
+  whole: List<Sign>,
+  traces: [Trace],
+  supported: [List<Letter>],
+  is_lost_name: Bool,
+) {
+  require not whole.is_empty(), not whole.has(dot), matches_any(whole, traces, supported)
+  claim if partial.restoration(traces, supported) returns found {
+    any answer in [
+      Answer { reading: whole },
+      Answer { reading: whole, is_doubtful: true },
+      Answer {},
+      Answer { reading: found else [] },
+    ] {
+      due(answer, traces, supported, is_lost_name) == 4
+    }
+  }
+}

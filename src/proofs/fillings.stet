@@ -250,3 +250,30 @@ pub proof fn whole_reading_fills_itself(word: [Letter], reading: [Sign], traces:
 
   prove is_filling(word, reading, traces) == could_become(carved(word), traces)
 }
+
+proof fn placed_at_some_index(word: [Letter], placed: Placed) {
+  claim if settling.has_placed(word, placed) {
+    any at in 0..word.size {
+      word[at] == placed.letter and start_of(word, at) == placed.start
+    }
+  }
+
+  if word.size > 0 { placed_at_some_index(word[..word.size - 1], placed) }
+}
+
+// However a reading is filled, each letter that the marks settle was typed, and is in its place.
+pub proof fn no_dot_hides_a_settled_letter(
+  word: [Letter],
+  reading: [Sign],
+  placed: Placed,
+  traces: [Trace],
+) {
+  require is_filling(word, reading, traces)
+  claim if marks_settle(placed, traces) {
+    any at in 0..reading.size {
+      reading[at] == placed.letter and start_of(word, at) == placed.start
+    }
+  }
+
+  placed_at_some_index(word, placed)
+}
