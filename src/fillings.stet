@@ -78,11 +78,7 @@ pub fn misfit(reading: [Sign], traces: [Trace]) -> Misfit? {
 
   first_letters = letters.before_dots(reading)
   beginning = marks.misfit(first_letters, traces)
-  if not reading.has(dot) {
-    proof whole_reading_fills_itself(first_letters, reading, traces)
-    return beginning
-  }
-
+  if not reading.has(dot) { return beginning }
   if fits(reading, traces) { return none }
   if beginning is some(:loses_stroke | :cuts_smooth_stone) { return beginning }
 
@@ -157,9 +153,9 @@ pub fn seen_signs(reading: [Sign], traces: [Trace]) -> List<Bool> {
 fn ends(signs: [Sign], start: Size, traces: [Trace], barred: [Placed]) -> List<Size> {
   claim are_ends(result, signs, start, traces, barred)
 
-  prove spans([], signs[..0], start, start, traces, barred)
   var reached: List<Size> = [start]
   for at, sign in signs {
+    // These are the columns at which the signs so far can end, whichever letters fill them.
     invariant are_ends(reached, signs[..at], start, traces, barred)
 
     prove every end: Size {

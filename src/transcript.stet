@@ -30,8 +30,6 @@ fn restored(reading: [Sign], traces: [Trace]) -> Text {
   seen = fillings.seen_signs(reading, traces)
   var text = ""
   for at, sign in reading {
-    invariant text.bytes == as_restored(reading, at, traces)
-
     if seen[at] {
       text.push(sign)
     } else {

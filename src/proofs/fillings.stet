@@ -144,13 +144,6 @@ proof fn spanning_is_filling(
     last = word.size - 1
     middle = end - shape(word[last]).size
     spanning_is_filling(word[..last], signs[..last], middle, traces, settled)
-    prove every at in 0..last {
-      is_settled_at(word, at, traces) == is_settled_at(word[..last], at, traces)
-    }
-
-    prove could_become(carved(word), traces[..end])
-      == (could_become(carved(word[..last]), traces[..middle])
-        and could_become(shape(word[last]), traces[middle..end]))
   }
 }
 
@@ -188,9 +181,7 @@ proof fn halves_join(reading: [Sign], at: Int, start: Int, traces: [Trace], sett
       }
     }
   } by {
-    prove (left + right)[..at] == left and (left + right)[at..] == right
     halves_span(left + right, reading, at, traces.size, traces, settled)
-    prove is_filling(left + right, reading, traces) and start_of(left + right, at) == start
   }
 }
 
@@ -230,7 +221,6 @@ proof fn seen_in_every_place(
     }
   } by {
     each_letter_fits(word, at, traces)
-    prove can_start_at(reading, at, start_of(word, at), traces)
   }
 }
 
@@ -247,8 +237,6 @@ pub proof fn whole_reading_fills_itself(word: [Letter], reading: [Sign], traces:
       is_seen(reading, at, traces) == is_settled_at(word, at, traces)
     }
   }
-
-  prove is_filling(word, reading, traces) == could_become(carved(word), traces)
 }
 
 proof fn placed_at_some_index(word: [Letter], placed: Placed) {
