@@ -94,19 +94,7 @@ pub fn misfit(reading: [Sign], traces: [Trace]) -> Misfit? {
   }
 }
 
-// For each sign, the columns at which the fillings begin it.
-pub fn starts(reading: [Sign], traces: [Trace]) -> List<List<Size>> {
-  claim result.size == reading.size
-  claim every at in 0..reading.size {
-    every start: Size {
-      result[at].has(start) == can_start_at(reading, at, start, traces)
-    }
-  }
-
-  settled = settling.settled_letters(traces)
-  List.filled_by(reading.size, at => starts_of_sign(reading, at, traces, settled))
-}
-
+// The columns at which the fillings begin the sign with this index.
 fn starts_of_sign(reading: [Sign], at: Size, traces: [Trace], settled: [Placed]) -> List<Size> {
   proved require at < reading.size and lists_settled(settled, traces)
   claim every start: Size {
@@ -124,9 +112,10 @@ fn starts_of_sign(reading: [Sign], at: Size, traces: [Trace], settled: [Placed])
 pub fn placed_letters(reading: [Sign], traces: [Trace]) -> List<Placed> {
   var placed = settling.place(letters.before_dots(reading))
   first_dot = reading.find(dot) else return placed
-  columns = starts(reading, traces)
+  settled = settling.settled_letters(traces)
   for at in first_dot..reading.size {
-    if Letter.of(reading[at]) is some(letter) and columns[at] is [start] {
+    letter = Letter.of(reading[at]) else continue
+    if starts_of_sign(reading, at, traces, settled) is [start] {
       placed.push(Placed { letter, start })
     }
   }
@@ -140,11 +129,11 @@ pub fn seen_signs(reading: [Sign], traces: [Trace]) -> List<Bool> {
   claim every at in 0..reading.size { result[at] == is_seen(reading, at, traces) }
 
   settled = settling.settled_letters(traces)
-  columns = starts(reading, traces)
   List.filled_by(reading.size, at => {
-    proof seen_in_every_place(reading, at, columns[at], traces, settled)
+    columns = starts_of_sign(reading, at, traces, settled)
+    proof seen_in_every_place(reading, at, columns, traces, settled)
     Letter.of(reading[at]) is some(letter)
-      and columns[at].all(start => settled.has(Placed { letter, start }))
+      and columns.all(start => settled.has(Placed { letter, start }))
   })
 }
 

@@ -13,6 +13,11 @@ test "a dot can't stand for a settled letter" {
   expect not fits(signs(each(".ARY", "MAR.", "....")), holed)
 }
 
+fn starts(reading: [Sign], traces: [Trace]) -> List<List<Size>> {
+  settled = settling.settled_letters(traces)
+  List.filled_by(reading.size, at => starts_of_sign(reading, at, traces, settled))
+}
+
 test "a letter between two dots can have several places" {
   expect starts(signs("M..Y"), holed).map(columns => columns.sorted())
     == [[0], [6], [10, 11, 12], [16]]

@@ -10,6 +10,7 @@ import termios
 
 FIRST = 2**32 - 1
 STONES = 200
+RIGHT = "\x1b[C"
 
 terminal, program_side = pty.openpty()
 fcntl.ioctl(terminal, termios.TIOCSWINSZ, struct.pack("HHHH", 24, 80, 0, 0))
@@ -45,7 +46,7 @@ try:
     press("", "Restore")
     press("\r", "Gap")
     for _ in range(STONES):
-        press("w" * 20 + "\t\t\t\ry", "Guesses")
+        press("w" * 20 + RIGHT + "." * 50 + "\t\t\t\ry", "Guesses")
         press("n", "Gap")
     press("\x1b", "Stop")
     os.write(terminal, b"y")
@@ -56,4 +57,4 @@ finally:
 
 for number in range(FIRST, FIRST + STONES):
     assert f"Stone {number}, heavy wear: " in printed, f"stone {number} wasn't printed"
-assert printed.count("Your reading didn't fit.") == STONES
+assert printed.count("Your reading didn't fit.") == 2 * STONES
