@@ -20,7 +20,8 @@ works without colour. It reads and writes no files. Your reviews are printed whe
 
 | Key | What it does |
 |-|-|
-| letters, digits, Backspace | Type the whole word for the gap between the bars |
+| letters, digits, Backspace | Type the word for the gap between the bars |
+| `.` | Type a dot, for one unknown letter or digit |
 | `?` | Query the reading, or take the query back |
 | Delete | Clear the gap, which leaves it open |
 | ← → | Choose a gap, or another of the workshop's stones |
@@ -39,29 +40,60 @@ isn't supported earns nothing. Otherwise a gap earns up to 4, whichever reading 
 | The evidence supports | You state one | You query one | You leave it open |
 |-|-|-|-|
 | one reading | 4 | 3 | 1 |
-| two or three | 2 | 4 | 3 |
-| more | 1 | 2 | 4 |
+| two or three | 2* | 4 | 3 |
+| more | 1* | 2* | 4, or 3 if dots could restore a letter |
+
+A star marks a guess that outran the evidence.
+
+### Dots
+
+A dot stands for exactly one unknown letter or digit, so a year that's 1771 or 1772 is written
+`[177.]`. A reading with a dot is *partial*. A *filling* replaces its dots to give a whole reading
+that fits, with no dot standing for a letter that can be read. A partial reading fits if it has a
+filling, and *matches* the supported readings that are among its fillings.
+
+| It matches | Stated | Queried |
+|-|-|-|
+| all, with dots only where they differ | 4 | 3 |
+| all, with a dot where they agree | as an open gap | as an open gap |
+| only some of two or three | 2* | 3 |
+| only some of more | 1* | 2* |
+| none | 0* | 0* |
+
+Dots could restore a letter if a reading in the first row would put one in brackets. `[17..]` does,
+and `17[..]` doesn't. The review shows such a reading, if you gave something else.
+
+### Lost names
+
+No list holds every name, so width alone can't give one. A forename with no surviving stroke is
+*lost*. So is such a surname, unless all three other stones share it. However few of the handbook's
+names fit, leaving a lost name open earns 4. A supported name, or a partial reading that matches one,
+is a guess, and earns 1 stated and 2 queried.
 
 ## What's proved
 
 These hold for every input, of calls that return. Nothing proves that a call can't panic. The proofs
 take as given the shapes of the letters, and which marks belong to each word.
 
-- **Fitting.** A reading is found to fit exactly when its letters fill the gap and match every
-  unworn cell.
+- **Fitting.** A whole reading is found to fit exactly when its letters fill the gap and match every
+  unworn cell, and a partial one exactly when it has a filling. No dot in a reading that fits hides a
+  settled letter.
 - **Gaps.** A letter is settled exactly when a stroke of it survives and every string of letters and
   digits that fits has it in that place. A new sheet has a gap for each word with a letter that isn't
   settled, and for no other. A word that isn't a gap is read as it was cut.
-- **Brackets,** as far as the text of each word. A reading that fits is written in full, with just
-  its unsettled letters in brackets, and `(?)` if it's queried. An open gap, or a reading that doesn't
-  fit, is written as all of the settled letters, with `[---]` for each run of the others.
-- **Credit,** as far as each gap's verdict in the review. It's exactly what the table above gives,
+- **Brackets,** as far as the text of each word. A reading that fits is written in full, with `(?)` if
+  it's queried. Just the letters that are settled in every filling are outside its brackets. An open
+  gap, or a reading that doesn't fit, is written as all of the settled letters, with `[---]` for each
+  run of the others.
+- **Credit,** as far as each gap's verdict in the review. It's exactly what the rules above give,
   for the gap's list of supported readings. That list depends on the stones and on nobody's answers,
   and has no reading twice and none that doesn't fit. So equally supported readings earn the same, a
-  misfit earns nothing, and an unsupported guess earns less than an open gap. Which readings are on
-  the list is only tested.
-- **Guesses.** A reading is marked as outrunning the evidence exactly when it doesn't fit, isn't on
-  that list, is stated as a fact though it has a rival, or is one of more than three.
+  misfit earns nothing, and any guess earns less than an open gap. If the list isn't empty, some
+  answer earns 4. Which readings are on the list, and whether the other stones share a surname, are
+  only tested.
+- **Guesses.** A reading is marked as outrunning the evidence exactly when it matches nothing on that
+  list, is given for a lost name, or leaves out a supported reading and either is stated as a fact or
+  is picked from more than three.
 - **Invented epitaphs** keep the handbook's promises: the wording is from its stock, the dates add up,
   the deaths are at most 30 years apart, and an opening, surname, description or closing that the
   three other stones share is on the worn one. Spelling and carving them is only tested.
@@ -74,15 +106,19 @@ What's said of gaps and open words supposes that some string fits the marks, as 
 - **Which readings are supported.** For names, phrases, dates, habits and shared phrases, they're
   compared with a plain model that has only the handbook's text and the stones' pictures. That's
   done on generated stones, and on made-up ones in all 16 hands.
-- **That each stone is fair:** it has a gap, what was carved fits and is supported, and the other
-  stones are legible. The gate checks stones 1 to 300 in each wear, and some generated numbers.
+- **That each stone is fair:** it has a gap, what was carved fits and is supported, the other
+  stones are legible, and answering as the guide teaches earns full credit.
+  The gate checks stones 1 to 300 in each wear, and some generated numbers.
   `slow/every_stone.stet` checks 1 to 9999, which are all that a random start can give. Every stock
   phrase is carved in every hand.
 - **That the screen shows enough.** On 25 stones, that model turns the pages, scrolls the handbook,
   types its answers and earns full credit.
 - **The review's reasons.** The reason against a figure is compared with plain sums. Readings that
-  are said to clash are cut into the stone, to see that they do and that the others don't.
-- That chalking a reading never changes what looks cut, smooth or worn.
+  are said to clash are cut into the stone, to see that they do and that the others don't. Clashes
+  between partial figures are compared with plain sums, and the reason that a partial reading doesn't
+  fit with a list of all that its dots could be.
+- Which partial reading the review shows, and which supported one it says that yours excludes.
+- Which letters are chalked, and that chalking never changes what looks cut, smooth or worn.
 - Joining the words into the transcript's lines, adding up the credit, and showing and printing both.
 - The shapes of the letters, the keys, the rest of the screen and the wording of the review.
 
