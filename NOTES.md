@@ -1,9 +1,12 @@
 # Notes
 
 ## Open questions about the spec
-- **Should a lost name that's all dots count as a guess?** It does: on stone 130, moderate, `...`
-  matches ANN, and earns 1 or 2 like any other match. It names nobody, but does claim a number of
-  letters. The alternative is to credit it as an open gap.
+- **Should the index keep brackets and queries?** It does, as in `Hall, M[ar]y(?)`, and sorts as if
+  they weren't there. The ticket shows no restored name and mentions neither, but a plain `Mary` would
+  break rules 3 and 7. The alternative is to exempt the index from those rules.
+- **Should a reading that doesn't fit be indexed?** It isn't. It's `unknown`, since the transcript
+  leaves that gap open (rule 2). The alternative is to count it as "any other reading", and so file
+  the stone under a name that its marks rule out.
 
 ## Rules that must always hold
 1. My whole reading is said to fit exactly when it keeps every surviving stroke, cuts no smooth stone
@@ -17,6 +20,8 @@
    in full. Every gap has an answer that earns 4, and I can work it out from the screen.
 7. What I suppose never looks like what I can see. Chalk hides no stroke, and worn stone never looks
    smooth under it, even without colour.
+8. Each sheet that I handed in has exactly one line in the index, and no other sheet has any.
+9. A handbook name is filed in the same place, however its carver spelt it.
 
 ## Other rules
 - A word is a gap if the marks leave any letter of it unsettled, however obvious the word is. The stops
@@ -40,6 +45,7 @@
   none, and the review doesn't offer it. Nor does it offer a reading that the learner gave with a query.
 - Smooth stone isn't a stroke, so a name can be lost though some of its surface is sound. Guesses at
   lost names take part in clashes, and a partial one is told of a name that it excludes.
+- A lost name that's typed as all dots is a guess, since it claims a number of letters.
 - The letters before a reading's first dot are always chalked. A later one is chalked if all fillings
   put it in one place, so none is if the reading doesn't fit. Nothing is chalked for a dot.
 - While typing, the learner is told only whether a reading fits. Enter won't go on from one that
@@ -50,3 +56,9 @@
 - The next stone has the next number. Three quarters of the credit or more makes it one grade more
   worn. A number and a wear always give the same stones.
 - Only sheets that were handed in are printed, after Ctrl-C too. Nothing is kept between runs.
+- The index looks a name up among both the forenames and the surnames, in every hand, whether or not
+  the reading is supported. So a surname that's read as IAMES is James.
+- The letters that the index adds to a short name are bracketed, unless the marks settle all of the
+  short name. So WM is `William`, and W[M] is `W[illiam]`.
+- A dot or a digit that begins a name counts as its first letter, so the index has `[.]ary`. A year is
+  written as in the transcript. A line of the index is never wrapped.
