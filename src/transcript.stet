@@ -27,7 +27,11 @@ pub spec fn as_left_open(word: [Placed], traces: [Trace]) -> [u8] {
 fn restored(reading: [Sign], traces: [Trace]) -> Text {
   claim result.bytes == as_restored(reading, reading.size, traces)
 
-  seen = fillings.seen_signs(reading, traces)
+  bracketed(reading, fillings.seen_signs(reading, traces))
+}
+
+// `seen` says for each sign whether it's read from the stone rather than supposed.
+pub fn bracketed(reading: [Sign], seen: [Bool]) -> Text {
   var text = ""
   for at, sign in reading {
     if seen[at] {

@@ -1,0 +1,93 @@
+import ./exercise
+import ./hand
+import ./samples
+
+fn line_if_left_open(number: Int) -> Text {
+  Entry.of(Sheet.new(exercise.invent(number, :light).worn), number, :light).line()
+}
+
+test line_if_left_open {
+  21  => "Carter, unknown, died 1842 (stone 21, light)"
+  22  => "Jones, unknown, died 1709 (stone 22, light)"
+  124 => "Judd, unknown, died 1828 (stone 124, light)"
+  3   => "Judd, unknown, died 1809 (stone 3, light)"
+  67  => "Hill, unknown, died 1845 (stone 67, light)"
+  72  => "unknown, William, died 1727 (stone 72, light)"
+  75  => "unknown, James, died unknown (stone 75, light)"
+  73  => "unknown, unknown, died 1669 (stone 73, light)"
+}
+
+// Mary Hall's stone has just its year of death and the ends of its names worn away.
+fn line_for(forename: Str, surname: Str, year: Str) -> Text {
+  var face = samples.cut(samples.mary)
+  samples.erase(edit face, 3, 6)
+  samples.erase(edit face, 4, 5)
+  samples.erase(edit face, 11)
+  Entry.of(samples.filled_in(face, [forename, surname, year]), 1, :heavy)
+    .line()
+    .trim_suffix(" (stone 1, heavy)")
+}
+
+test line_for {
+  "MARY", "HALL", "1780"    => "H[all], M[ary], died [1780]"
+  "MARY?", "HALE?", "1781?" => "H[ale](?), M[ary](?), died [1781](?)"
+  "MA..", "H.LL", "17.."    => "H[.ll], M[a..], died [17..]"
+  // These fit, though they aren't supported.
+  "MORE", "HA11", "17LL"    => "H[a11], M[ore], died [17LL]"
+  // These don't fit.
+  "MARTHA", "BALL", "178"   => "unknown, unknown, died unknown"
+  "", "?", ""               => "unknown, unknown, died unknown"
+}
+
+// Indexes a name that's written as in a transcript.
+fn as_indexed(transcribed: Str) -> Text { capitalized(written(in_full(term_of(transcribed)))) }
+
+fn term_of(transcribed: Str) -> Term {
+  var term = Term { signs: [], seen: [], is_doubtful: transcribed.ends_with("(?)") }, is_seen = true
+  for byte in transcribed.upper_ascii().bytes {
+    if Sign.of(byte) is some(sign) {
+      term.signs.push(sign)
+      term.seen.push(is_seen)
+    } else {
+      is_seen = byte == ']'
+    }
+  }
+
+  term
+}
+
+test as_indexed {
+  "WM"      => "William"
+  "W[M]"    => "W[illiam]"
+  "[W]M(?)" => "[Willia]m(?)"
+  "I[A]S"   => "J[ame]s"
+  "[B]ENI"  => "[B]enj[amin]"
+  "M[A]RGT" => "M[a]rg[are]t"
+  "I[V]DD"  => "J[u]dd"
+  "[I]VDD"  => "[J]udd"
+  // These aren't spellings of any name in the handbook.
+  "I[.]DD"  => "I[.]dd"
+  "[IVAN]"  => "[Ivan]"
+  "[.]ARY"  => "[.]ary"
+  "[8]ELL"  => "[8]ell"
+}
+
+test "spelling a name in full never takes a letter out of brackets, or puts a settled one in" {
+  for name in names.all {
+    for cut in Set.of(hand.all.flat_map(carver => carver.spell(name))) {
+      expect as_indexed(cut) == name[..1] + name[1..].lower_ascii()
+      for at in 0..cut.size {
+        full = term_of(as_indexed("{cut[..at]}[{cut[at..at + 1]}]{cut[at + 1..]}"))
+        var outside = ""
+        for place, sign in full.signs {
+          if full.seen[place] { outside.push(sign) }
+        }
+
+        expect letters.signs_to_text(full.signs) == name
+        expect without_j_or_u(outside) == without_j_or_u(cut[..at] + cut[at + 1..])
+      }
+    }
+  }
+}
+
+fn without_j_or_u(word: Str) -> Text { word.replace("J", "I").replace("U", "V") }
