@@ -1,5 +1,6 @@
 // The state of the interface, and what the learner can do to it.
 import ./exercise { Exercise }
+import ./name_index { Entry }
 import ./prose
 import ./report
 import ./review { Review }
@@ -25,6 +26,8 @@ pub type App {
   pub readonly review: Review? = none,
   // The text of each review so far.
   pub readonly reports: List<Text> = [],
+  // For the index, in the same order.
+  pub readonly entries: List<Entry> = [],
   pub readonly page: Page = :stone,
   // The one that's shown on the workshop's page.
   pub readonly companion: Size = 0,
@@ -62,13 +65,18 @@ pub fn App.hand_in(edit self) {
 
   done = Review.of(@sheet, @exercise.companions)
   @reports.push(prose.to_text(report.of_review(done, @sheet, @exercise)))
+  @entries.push(Entry.of(@sheet, @exercise.number, @exercise.wear))
   @review = done
 }
 
 pub fn App.next_stone(edit self) {
   done = @review else panic("the sheet hasn't been handed in")
   wear = next_wear(@exercise.wear, done.credit(), done.possible_credit())
-  self = App { ..App.new(exercise.invent(@exercise.number + 1, wear)), reports: @reports }
+  self = App {
+    ..App.new(exercise.invent(@exercise.number + 1, wear)),
+    reports: @reports,
+    entries: @entries,
+  }
 }
 
 // Three quarters of the credit leads on to a stone that's more worn.

@@ -6,6 +6,7 @@ import terminal
 import extra/term_ui as ui
 import ./app { App }
 import ./exercise
+import ./name_index
 import ./view
 import ./weather { Wear }
 
@@ -52,6 +53,7 @@ fn main() -> u8 {
 
   // The screen is gone now, so this leaves the results where they can be read and copied.
   for report in app.reports { Console.print(report) }
+  for line in name_index.lines(app.entries) { Console.print(line) }
 
   match ending {
     :quit => 0

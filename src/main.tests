@@ -55,6 +55,75 @@ test "the review is printed once the screen is gone, however the program ends" {
   expect printed.contains("Stone 7, heavy wear: ") and printed.contains("[---]")
 }
 
+// From the stone's page, this hands the sheet in.
+const hand_in = "\t\t\t\ry"
+
+type WayOut = escape | ctrl_c | sigterm
+
+// What's printed after a sitting that begins on this stone, in light wear.
+fn printed_after(first_stone: Int, keys: Str, way_out: WayOut = :escape) -> Text {
+  run_as_written()
+  Env.arguments = ["--stone", "{first_stone}"]
+  Stdin.after(1s, "\r{keys}")
+  match way_out {
+    :escape => {
+      Stdin.after(2s, "\x1b")
+      Stdin.after(3s, "y")
+    }
+    :ctrl_c => Stdin.after(2s, "\x03")
+    :sigterm => Signals.after(2s, :term)
+  }
+
+  _ = main()
+  (_, some(printed)) = Stdout.out.cut_bytes("\x1b[?1049l") else panic("the screen wasn't put back")
+  printed.utf8_lossy()
+}
+
+fn index_in(printed: Str) -> List<Str> {
+  (_, some(index)) = printed.cut_text("\n\nIndex\n") else panic("there's no index")
+  index.lines()
+}
+
+test "the index follows the review, however the program ends" {
+  expect printed_after(21, hand_in, each(WayOut.all))
+    .ends_with(".\n\nIndex\nCarter, unknown, died 1842 (stone 21, light)\n")
+}
+
+test "the index is in order of surname" {
+  index = index_in(printed_after(21, "{hand_in}n".repeat(3) + hand_in))
+  expect index.size == 4
+  for at, (surname, number) in [("Bell", 24), ("Carter", 21), ("Cook", 23), ("Jones", 22)] {
+    expect index[at].starts_with("{surname}, ") and index[at].ends_with("(stone {number}, light)")
+  }
+}
+
+test "unknown surnames are in order of forename" {
+  index = index_in(printed_after(72, "{hand_in}n".repeat(4) + hand_in))
+  expect index.size == 5 and index[4] == "unknown, unknown, died 1669 (stone 73, light)"
+  for at, (forename, number) in [("James", 75), ("Joan", 74), ("Mary", 76), ("William", 72)] {
+    expect index[at].starts_with("unknown, {forename}, ")
+    expect index[at].ends_with("(stone {number}, light)")
+  }
+}
+
+test "after Ctrl-C, the index leaves out the stone that wasn't handed in" {
+  index = index_in(printed_after(93, "{hand_in}n".repeat(5), :ctrl_c))
+  expect index.size == 5
+  for at, (name, number) in [
+    ("Fuller", 93),
+    ("Fuller", 96),
+    ("Webb", 97),
+    ("unknown, Ellen", 94),
+    ("unknown, Joan", 95),
+  ] {
+    expect index[at].starts_with("{name}, ") and index[at].ends_with("(stone {number}, light)")
+  }
+}
+
+test "nothing is printed if no sheet was handed in" {
+  expect printed_after(21, "", each(WayOut.all)) == ""
+}
+
 test "a wrong option is refused" {
   Env.arguments = each(["--wear", "none"], ["--stone", "-1"], ["--stone", "4294967296"])
   expect main() == 2

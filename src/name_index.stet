@@ -60,7 +60,27 @@ fn in_full(name: Term) -> Term {
   term
 }
 
-pub fn Entry.line(self) -> Text {
+// What's printed after the reviews, given the entries in the order that they were handed in.
+pub fn lines(entries: [Entry]) -> List<Text> {
+  if entries.is_empty() { return [] }
+  ["", "Index"] + in_order(entries).map(entry => entry.line())
+}
+
+fn in_order(entries: [Entry]) -> List<Entry> { entries.sorted_by(entry => entry.key()) }
+
+// Brackets and queries play no part in the order.
+fn Entry.key(self) -> (List<u8>, List<u8>) { (name_key(@surname), name_key(@forename)) }
+
+// ASCII already has the digits before the letters.
+const dot_rank: u8 = 'Z' + 1
+const unknown_rank: u8 = dot_rank + 1
+
+fn name_key(name: Term?) -> List<u8> {
+  known = name else return [unknown_rank]
+  known.signs.map(sign => if sign == letters.dot { dot_rank } else { sign })
+}
+
+fn Entry.line(self) -> Text {
   surname = capitalized(written(@surname))
   forename = capitalized(written(@forename))
   "{surname}, {forename}, died {written(@died)} (stone {@number}, {@wear.name})"

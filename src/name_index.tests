@@ -91,3 +91,53 @@ test "spelling a name in full never takes a letter out of brackets, or puts a se
 }
 
 fn without_j_or_u(word: Str) -> Text { word.replace("J", "I").replace("U", "V") }
+
+// Names as they're transcribed, sorted by hand. Those in one row tie, and the empty one is unknown.
+const filing_order: List<List<Text>> = [
+  ["[0]ALL"],
+  ["[8]ELL"],
+  ["ANN"],
+  ["ANN[1]"],
+  ["ANN[E]"],
+  ["ANN[.]"],
+  ["BELL", "[BELL]", "B[E]LL(?)"],
+  ["B[Z]LL"],
+  ["B[.]LL"],
+  ["HILL"],
+  ["I[.]DD"],
+  ["JAMES", "IAS", "J[A]S"],
+  ["JUDD", "IVDD", "[J]VDD"],
+  ["[UNKNOWN]"],
+  ["WM", "WILLIAM"],
+  ["W[L]"],
+  ["[.]ELL"],
+  ["[...]"],
+  ["[....]"],
+  [""],
+]
+
+// Whether the second of two stones is listed first. Each has a surname and a forename.
+fn are_swapped(people: [(Term?, Term?); 2]) -> Bool {
+  entries = List.filled_by(2, number => {
+    (surname, forename) = people[number]
+    Entry { surname, forename, died: none, number, wear: :light }
+  })
+
+  in_order(entries)[0].number == 1
+}
+
+test "every pair of names is filed in order, by surname and then by forename" {
+  var ranked = List<(Int, Term?)>()
+  for rank, row in filing_order {
+    for name in row {
+      ranked.push((rank, if name == "" { none } else { in_full(term_of(name)) }))
+    }
+  }
+
+  for (first_rank, first) in ranked {
+    for (second_rank, second) in ranked {
+      expect are_swapped([(first, second), (second, first)]) == (second_rank < first_rank)
+      expect are_swapped([(first, first), (first, second)]) == (second_rank < first_rank)
+    }
+  }
+}

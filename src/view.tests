@@ -1,6 +1,7 @@
 // A Session runs the view with no terminal. These tests use Mary's stone, whose gaps were cut as
 // MARY, YORK and 59.
 import ./exercise
+import ./name_index { Entry }
 import ./recorder { Handbook }
 import ./review
 import ./samples
@@ -187,8 +188,12 @@ test "whatever is pressed, a stone is reviewed once, as it was handed in" (choic
     _ = player.press(some_keys[choice % some_keys.size])
     state = player.state
     expect state.reports.size == state.exercise.number - if state.review is none { 1 } else { 0 }
+    expect state.entries.map(indexed => indexed.number)
+      == List.filled_by(state.reports.size, at => at + 1)
     if state.review is some(done) {
       expect done == review.Review.of(state.sheet, state.exercise.companions)
+      expect state.entries.last()
+        == Entry.of(state.sheet, state.exercise.number, state.exercise.wear)
     }
   }
 }
