@@ -141,3 +141,32 @@ test "every pair of names is filed in order, by surname and then by forename" {
     }
   }
 }
+
+type Attempt = left_open | as_cut | queried | dotted | too_long
+
+test "a line says what the transcript does, whatever was typed" (
+  number: u32,
+  wear: Wear,
+  attempts: [Attempt; 4],
+) {
+  made = exercise.invent(number, wear)
+  readings: List<Text> = Sheet.new(made.worn).gaps.map(gap => {
+    cut = made.original[gap.index]
+    match attempts[gap.index % attempts.size] {
+      :left_open => ""
+      :as_cut => cut
+      :queried => cut + "?"
+      :dotted => cut[..cut.size - 1] + "."
+      :too_long => cut + "I"
+    }
+  })
+
+  notes = samples.filled_in(made.worn, readings.map(reading => reading[..]))
+  transcribed = notes.transcript()
+  [forename, surname] = transcribed[1].words().list() else panic("there aren't two names")
+  [_, year, _, _] = transcribed[4].words().list() else panic("the year of death isn't there")
+  shown = [surname, forename].map(name => if name.has('-') { "unknown" } else { as_indexed(name) })
+  died = if year.has('-') { "unknown" } else { year }
+  expect Entry.of(notes, number, wear).line()
+    == "{shown.join(", ")}, died {died} (stone {number}, {wear.name})"
+}

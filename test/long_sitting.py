@@ -3,6 +3,7 @@
 import fcntl
 import os
 import pty
+import re
 import select
 import struct
 import subprocess
@@ -58,3 +59,14 @@ finally:
 for number in range(FIRST, FIRST + STONES):
     assert f"Stone {number}, heavy wear: " in printed, f"stone {number} wasn't printed"
 assert printed.count("Your reading didn't fit.") == 2 * STONES
+
+# No reading fitted, so each name in the index is legible or unknown.
+filed = []
+for line in printed.partition("\r\n\r\nIndex\r\n")[2].splitlines():
+    name = "([A-Z][a-z]+|unknown)"
+    entry = re.fullmatch(rf"{name}, {name}, died (?:\d+|unknown) \(stone (\d+), heavy\)", line)
+    assert entry, f"the index has {line}"
+    surname, forename, number = entry.groups()
+    filed.append((surname == "unknown", surname, forename == "unknown", forename, int(number)))
+assert filed == sorted(filed), "the index is out of order"
+assert sorted(entry[-1] for entry in filed) == list(range(FIRST, FIRST + STONES))
