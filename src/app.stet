@@ -33,6 +33,15 @@ pub type App {
   pub readonly companion: Size = 0,
   pub question: Question? = none,
 }
+  claim @entries.size == @reports.size
+  // An entry is added just when a sheet is handed in, and none is ever changed or lost.
+  claim every method {
+    if (old @review) is none and @review is not none {
+      @entries == old @entries + [Entry.of(@sheet, @exercise.number, @exercise.wear)]
+    } else {
+      @entries == old @entries
+    }
+  }
 
 pub fn App.new(take made: Exercise) -> App { App { sheet: Sheet.new(made.worn), exercise: made } }
 
@@ -62,6 +71,7 @@ pub fn App.turn_companion(edit self, steps: Int) {
 
 pub fn App.hand_in(edit self) {
   require @review is none
+  claim @review is not none
 
   done = Review.of(@sheet, @exercise.companions)
   @reports.push(prose.to_text(report.of_review(done, @sheet, @exercise)))

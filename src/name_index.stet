@@ -1,6 +1,6 @@
 // The index that's printed after the reviews. It's made from the sheets alone, so it knows no more
 // of a stone than the transcript does, and it keeps the transcript's brackets and queries.
-import ./fillings
+import ./fillings { has_filling, is_seen }
 import ./handbook
 import ./letters { Sign }
 import ./names
@@ -10,8 +10,7 @@ import ./stone { Word }
 import ./transcript { Answer }
 import ./weather { Wear }
 
-// A name or a year. `seen` says for each sign whether it's read from the stone rather than
-// supposed.
+// A name or a year. `seen` says which signs are read from the stone rather than supposed.
 pub data Term { signs: List<Sign>, seen: List<Bool>, is_doubtful: Bool = false }
 
 // A term is none if it's unknown.
@@ -29,6 +28,13 @@ pub fn Entry.of(notes: Sheet, number: Int, wear: Wear) -> Entry {
 
 // It's none if the transcript leaves the word open, as it does for a reading that doesn't fit.
 fn recorded(notes: Sheet, word: Word) -> Term? {
+  // No stone is filed under a reading that its marks rule out, and no supposed letter is seen.
+  claim if result is some(term) and settling.legible_word(notes.worn.traces(word)) is none {
+    has_filling(term.signs, notes.worn.traces(word))
+      and term.seen.size == term.signs.size
+      and every at, seen in term.seen { seen == is_seen(term.signs, at, notes.worn.traces(word)) }
+  }
+
   traces = notes.worn.traces(word)
   if settling.legible_word(traces) is some(legible) {
     return Term {
@@ -62,11 +68,20 @@ fn in_full(name: Term) -> Term {
 
 // What's printed after the reviews, given the entries in the order that they were handed in.
 pub fn lines(entries: [Entry]) -> List<Text> {
+  claim result.size == if entries.is_empty() { 0 } else { 2 + entries.size }
+  claim every at, entry in in_order(entries) { result[2 + at] == entry.line() }
+
   if entries.is_empty() { return [] }
   ["", "Index"] + in_order(entries).map(entry => entry.line())
 }
 
-fn in_order(entries: [Entry]) -> List<Entry> { entries.sorted_by(entry => entry.key()) }
+fn in_order(entries: [Entry]) -> List<Entry> {
+  claim is_permutation(result, entries)
+  claim result.sorted((a, b) => a.key() < b.key())
+  claim keeps_ties(result, entries, (a, b) => a.key() < b.key())
+
+  entries.sorted_by(entry => entry.key())
+}
 
 // Brackets and queries play no part in the order.
 fn Entry.key(self) -> (List<u8>, List<u8>) { (name_key(@surname), name_key(@forename)) }
