@@ -90,6 +90,7 @@ test credit_on {
   // No stroke is left of ANN, or of BAKER, but the other stones all have BAKER.
   130, :moderate, 2, ""     => "4/4"
   130, :moderate, 2, "ANN"  => "1*/2*"
+  130, :moderate, 2, "..."  => "1*/2*"
   30, :light, 2, "BAKER"    => "4/3"
   30, :light, 2, ""         => "1/1"
 }
