@@ -16,7 +16,8 @@ restored letters in brackets, and a review of the guesses that outran the eviden
     tmp/main --stone 21 --wear moderate # the same stone every time, as for a class
 
 The wear is `light`, `moderate` or `heavy`. It needs a UTF-8 terminal of at least 78 by 24, and
-works without colour. It reads and writes no files. Your reviews are printed when you quit.
+works without colour. It reads and writes no files. When you quit, it prints your reviews and an
+index of the names.
 
 | Key | What it does |
 |-|-|
@@ -70,6 +71,24 @@ No list holds every name, so width alone can't give one. A forename with no surv
 names fit, leaving a lost name open earns 4. A supported name, or a partial reading that matches one,
 is a guess, and earns 1 stated and 2 queried.
 
+## The index
+
+After the reviews comes an index, with a line for each sheet that you handed in. It's printed after
+Ctrl-C too. If you handed nothing in, there's none.
+
+    Index
+    Carter, unknown, died 1842 (stone 21, light)
+    Jones, unknown, died 1709 (stone 22, light)
+
+- Any carver's spelling of a handbook name is given in its ordinary spelling, in full. So IAS is
+  James, and IVDD is Judd. Any other reading, such as one with dots, keeps its spelling. Only a name's
+  first letter is a capital.
+- A name or year that you left open is `unknown`. So is one whose reading didn't fit.
+- What you restored keeps its brackets and its query, as in `Hall, M[ar]y(?), died [177.]`.
+- The lines are sorted by surname and then by forename, ignoring brackets and queries. Digits come
+  before letters, dots after letters, and `unknown` after every name. Ties stay in the order that you
+  handed them in.
+
 ## What's proved
 
 These hold for every input, of calls that return. Nothing proves that a call can't panic. The proofs
@@ -94,6 +113,10 @@ take as given the shapes of the letters, and which marks belong to each word.
 - **Guesses.** A reading is marked as outrunning the evidence exactly when it matches nothing on that
   list, is given for a lost name, or leaves out a supported reading and either is stated as a fact or
   is picked from more than three.
+- **The index,** as far as its list of lines. Handing a sheet in adds one entry, for that sheet, and
+  nothing else that you do adds, changes or drops one. Each entry has one line, and ties keep their
+  order. What's taken from a gap fits the marks, and just its settled letters count as seen. Spelling,
+  writing and comparing the names are only tested.
 - **Invented epitaphs** keep the handbook's promises: the wording is from its stock, the dates add up,
   the deaths are at most 30 years apart, and an opening, surname, description or closing that the
   three other stones share is on the worn one. Spelling and carving them is only tested.
@@ -117,6 +140,9 @@ What's said of gaps and open words supposes that some string fits the marks, as 
   are said to clash are cut into the stone, to see that they do and that the others don't. Clashes
   between partial figures are compared with plain sums, and the reason that a partial reading doesn't
   fit with a list of all that its dots could be.
+- **The index's spelling, brackets and order,** and printing it. Every handbook name is found from its
+  spelling in every hand, and keeps any one letter's brackets. Lines are compared with the transcripts
+  of generated sheets, and the order with a list that's sorted by hand and on a sitting of 200 stones.
 - Which partial reading the review shows, and which supported one it says that yours excludes.
 - Which letters are chalked, and that chalking never changes what looks cut, smooth or worn.
 - Joining the words into the transcript's lines, adding up the credit, and showing and printing both.
