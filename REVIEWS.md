@@ -1,0 +1,51 @@
+# Reviews
+
+## 2027-01-08, of commit 7173841
+
+One bug, which is rare. None was found in the index.
+
+### Bug: the width of a lost name rules out a reading of another word
+
+- **Input.** Run `tmp/main --stone 1262 --wear heavy`. In gap 11, the last word of GOD IS [---], type
+  `JVST?`, and hand the sheet in.
+- **Right answer.** JVST and LOVE are equally supported, so either earns 4 queried and 2 stated. Both
+  fit, both make a stock closing, and this carver cuts V for U. No stone shows whether they cut I for J:
+  the other three have no word with a J, and nothing that survives on this one has. The guide says that
+  both spellings are then supported. The forename can't decide it, since it's lost, and "no list holds
+  every name, so width alone can't give one". BENI and IANE are the handbook's names of that width, but
+  ENID fits too.
+- **What it did.** `[JVST](?)` earns 0, as a guess that outran the evidence, with "This carver wouldn't
+  have spelled it JVST". `[LOVE]` earns 4 as "Soundly restored", and `[LOVE](?)` earns 3. The same review
+  says of the forename that width alone can't give a name.
+- **How far it goes.** It's the only such gap on stones 1 to 9999, in the three wears, leaving aside the
+  readings of lost names themselves. The ticket that brought in lost names also said that each stone's
+  supported readings stay as they were. So the owner may prefer to keep them, and have the guide say
+  that a lost name's width still shows a habit.
+
+### For the owner to decide
+
+These are as README.md or NOTES.md describes them, but could cost a user something.
+
+- **A search of the index misses restored names.** On stone 72, light, `JOYCE?` is listed as
+  `J[oyc]e(?), William`. It sorts as Joyce, but a search of the text for Joyce doesn't find it. This is
+  the first open question in NOTES.md.
+- **A slip in typing files a stone under `unknown`.** On that stone, `JOYC` gives `unknown, William`.
+  The transcript does warn before it's handed in. This is the second open question.
+- **The best answer can be filed where nobody would look.** On stone 44, heavy, `.OOPER` earns 4, and is
+  listed as `[.o]oper`, after Z, and under neither Cooper nor Hooper. The ticket asks for that order.
+- **The index can be kept only by copying it from the terminal.** With `> file` or `| cat`, the program
+  won't start.
+
+### What was tried
+
+- The supported readings of every gap on stones 1 to 9999, in each wear, against a separate model. They
+  all agree. The bug showed when that model was told to learn no habit from a lost name.
+- One sitting of 600 heavy stones in the built program, with readings that were supported, unsupported,
+  dotted, queried, misfitting or left open. Each total added up. The index had the names, years and order
+  that a separate model made from the printed transcripts. Its brackets were only checked by eye.
+- Ending by Esc, by Ctrl-C (in both dialogs, and twice over), and by SIGINT, SIGTERM and SIGHUP. The review
+  and the index were printed each time.
+- Handing in twice, typing after handing in, other keys in a dialog, the guide and the handbook at 78 by
+  24, the greatest stone number, and bad options.
+- 12,000 random keys, with pastes, other alphabets, and resizing down to 1 by 1. Nothing panicked, and
+  each review had one line in the index.
