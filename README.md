@@ -91,38 +91,38 @@ Ctrl-C too. If you handed nothing in, there's none.
 
 ## What's proved
 
-These hold for every input, of calls that return. Nothing proves that a call can't panic. The proofs
-take as given the shapes of the letters, and which marks belong to each word.
+These rules hold for every stone and everything that you can type. The proofs take as given the shapes
+of the letters, which marks belong to each word, and that what was carved fits its marks. They don't
+cover showing or printing the results, and they don't rule out stopping with an error.
 
-- **Fitting.** A whole reading is found to fit exactly when its letters fill the gap and match every
-  unworn cell, and a partial one exactly when it has a filling. No dot in a reading that fits hides a
+- **Gaps.** A letter is *settled* exactly when a stroke of it survives and every string of letters and
+  digits that fits has it in that place. A word is a gap exactly when it has a letter that isn't
+  settled. Any other word is read as it was cut.
+- **Fitting.** A whole reading is found to fit exactly when its letters fill the gap and match all of
+  the unworn stone. A partial one is found to fit exactly when it has a filling, so no dot hides a
   settled letter.
-- **Gaps.** A letter is settled exactly when a stroke of it survives and every string of letters and
-  digits that fits has it in that place. A new sheet has a gap for each word with a letter that isn't
-  settled, and for no other. A word that isn't a gap is read as it was cut.
-- **Brackets,** as far as the text of each word. A reading that fits is written in full, with `(?)` if
-  it's queried. Just the letters that are settled in every filling are outside its brackets. An open
-  gap, or a reading that doesn't fit, is written as all of the settled letters, with `[---]` for each
-  run of the others.
-- **Credit,** as far as each gap's verdict in the review. It's exactly what the rules above give,
-  for the gap's list of supported readings. That list depends on the stones and on nobody's answers,
-  and has no reading twice and none that doesn't fit. So equally supported readings earn the same, a
-  misfit earns nothing, and any guess earns less than an open gap. If the list isn't empty, some
-  answer earns 4. Which readings are on the list, and whether the other stones share a surname, are
-  only tested.
-- **Guesses.** A reading is marked as outrunning the evidence exactly when it matches nothing on that
-  list, is given for a lost name, or leaves out a supported reading and either is stated as a fact or
-  is picked from more than three.
-- **The index,** as far as its list of lines. Handing a sheet in adds one entry, for that sheet, and
-  nothing else that you do adds, changes or drops one. Each entry has one line, and ties keep their
-  order. What's taken from a gap fits the marks, and just its settled letters count as seen. Spelling,
-  writing and comparing the names are only tested.
-- **Invented epitaphs** keep the handbook's promises: the wording is from its stock, the dates add up,
-  the deaths are at most 30 years apart, and an opening, surname, description or closing that the
-  three other stones share is on the worn one. Spelling and carving them is only tested.
-- **Wear** only hides. It changes no cell that it leaves, so what fitted the fresh stone still fits.
-
-What's said of gaps and open words supposes that some string fits the marks, as the carved one does.
+- **Brackets in the transcript.** A reading that fits is written in full, with `(?)` if it's queried.
+  A letter is outside the brackets exactly when it's settled, however any dots are filled. An open gap,
+  or a reading that doesn't fit, is written as its settled letters, with `[---]` for each run of the
+  others.
+- **Supported readings.** Your answers never change which readings are supported. None is counted
+  twice, and each one fits. That they're the right ones is only tested, and so is whether the other
+  stones share a surname. The next two rules rely on both.
+- **Credit.** Each gap earns exactly what the rules under "Credit" give. So equally supported readings
+  earn the same, a reading that doesn't fit earns nothing, and a guess earns less than an open gap. If
+  any reading is supported, some answer earns 4.
+- **Guesses.** A reading is called a guess exactly when it matches no supported reading, is given for a
+  lost name, or leaves out a supported reading. A query excuses the last of those, if no more than three
+  are supported.
+- **The index** has exactly one line for each sheet that you handed in, and none for any other. Lines
+  that tie stay in the order that you handed them in. A name or year is never taken from a reading that
+  doesn't fit. The rest is only tested: that a line has your names and year of death and the right
+  stone, their spelling, brackets and queries, and the alphabetical order.
+- **Invented epitaphs** keep the handbook's promises. The wording is from its stock, the dates add up,
+  and the deaths are at most 30 years apart. An opening, surname, description or closing that the three
+  other stones share is on the worn one too. Spelling and carving them is only tested.
+- **Wear** only hides. It never alters the stone that it leaves, so what fitted the fresh stone still
+  fits.
 
 ## What's only tested
 
@@ -140,9 +140,10 @@ What's said of gaps and open words supposes that some string fits the marks, as 
   are said to clash are cut into the stone, to see that they do and that the others don't. Clashes
   between partial figures are compared with plain sums, and the reason that a partial reading doesn't
   fit with a list of all that its dots could be.
-- **The index's spelling, brackets and order,** and printing it. Every handbook name is found from its
-  spelling in every hand, and keeps any one letter's brackets. Lines are compared with the transcripts
-  of generated sheets, and the order with a list that's sorted by hand and on a sitting of 200 stones.
+- **What the index's lines say, and their order,** and printing them. Every handbook name is found from
+  its spelling in every hand, and keeps any one letter's brackets. Lines are compared with the
+  transcripts of generated sheets. The order is compared with a list that's sorted by hand, and checked
+  on a sitting of 200 stones.
 - Which partial reading the review shows, and which supported one it says that yours excludes.
 - Which letters are chalked, and that chalking never changes what looks cut, smooth or worn.
 - Joining the words into the transcript's lines, adding up the credit, and showing and printing both.
