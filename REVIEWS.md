@@ -49,3 +49,40 @@ These are as README.md or NOTES.md describes them, but could cost a user somethi
   24, the greatest stone number, and bad options.
 - 12,000 random keys, with pastes, other alphabets, and resizing down to 1 by 1. Nothing panicked, and
   each review had one line in the index.
+
+## 2027-01-08, second review, of commit 3990084
+
+No new bug was found. The one above is still there, and reaches names too.
+
+### Bug, as above: the width of a lost name rules out a reading of the other name
+
+- **Input.** Run `tmp/main --stone 13923 --wear moderate`. In gap 2, the forename, type `JVDITH?`, and
+  hand the sheet in.
+- **Right answer.** JVDITH and IOSEPH are equally supported, so either earns 4 queried and 2 stated. Both
+  fit. The other three stones have no word with a J or a U, and no such letter survives on this one. The
+  surname can't decide it, since it's lost.
+- **What it did.** `[JVDIT]H(?)` earns 0, with "This carver wouldn't have spelled it JVDITH". `[IOSEP]H`
+  earns 4, and with a query it earns 3, as "Right, and it needed no query".
+- **When both names are lost,** a guess at one can earn 0 instead of 1, with the same reason. Try `IOYCE` in
+  gap 3 of stone 20462, heavy, or `JVDD` in gap 3 of stone 21159, heavy.
+- **How far it goes.** With stone 1262, those are all four such gaps on stones 0 to 29999, in the three
+  wears. A random start is never above 9999, so the new ones need `--stone` or a very long sitting.
+
+### What was tried
+
+- 12,000 sheets in the built program at 78 by 24, one for each of stones 0 to 3999 in each wear. Their
+  91,545 gaps had readings that were supported, unsupported, dotted, queried, misfitting or left open. A
+  separate model agreed with all of these:
+  - each transcript, each gap's credit, and whether it was called a guess;
+  - the readings that the review lists, what they have in common, the one that a partial reading excludes,
+    the reasons against a word, and whether there's a clash (423 sheets had one);
+  - each line of the index, with its brackets and queries, which the first review checked only by eye
+    (2,497 names were both restored and respelt);
+  - every cell of every gap on the screen, with the readings chalked.
+- Stones 0 to 29999 in each wear, in that model. What was carved is always supported, and "No stock phrase
+  with … there fits the whole line" is never said of a word that has such a phrase in another spelling.
+- Every letter and digit on the handbook's page, where none is taken for scrolling. Scrolling, and then
+  changing the gap or the stone. Answering `n` to the question about quitting, over a review.
+- Ctrl-Z and `fg`, a held Enter, Ctrl-C straight after `y`, closing the terminal, no standard input, control
+  keys, broken UTF-8, 16 colours and none, a window of 1000 by 500, and one that shrinks under a dialog.
+  No sheet that was handed in was lost while there was a terminal to print it on.
