@@ -1,12 +1,7 @@
 # Notes
 
 ## Open questions about the spec
-- **Should the index keep brackets and queries?** It does, as in `Hall, M[ar]y(?)`, and sorts as if
-  they weren't there. The ticket shows no restored name and mentions neither, but a plain `Mary` would
-  break rules 3 and 7. The alternative is to exempt the index from those rules.
-- **Should a reading that doesn't fit be indexed?** It isn't. It's `unknown`, since the transcript
-  leaves that gap open (rule 2). The alternative is to count it as "any other reading", and so file
-  the stone under a name that its marks rule out.
+None.
 
 ## Rules that must always hold
 1. My whole reading is said to fit exactly when it keeps every surviving stroke, cuts no smooth stone
