@@ -1,5 +1,6 @@
 import ./letters
 import ./marks
+import ./sheet { Sheet }
 
 test "a number always gives the same stones, and the next number gives others" {
   first = invent(7, :light)
@@ -38,4 +39,15 @@ test "heavier wear leaves more gaps" {
 test "most stones have a gap with two or three readings, but not all" {
   made = List.filled_by(40, number => invent(number, :light))
   expect 28 <= made.count(each_one => has_close_call(each_one.worn, each_one.companions)) < 40
+}
+
+fn death_on(number: Int, wear: Wear) -> Text {
+  Sheet.new(invent(number, wear).worn).transcript()[4]
+}
+
+// Which try at weathering is kept for these stones turns on whether a lost name is the handbook's.
+test death_on {
+  22458, :light    => "DYED [---] [---]ED 92"
+  48713, :moderate => "DI[---] 170[---] AGED 18"
+  97349, :heavy    => "DYED 177[---] AG[---] [---]"
 }
