@@ -87,6 +87,19 @@ test "the review of a lost name lists the handbook's names, and says that they a
   expect text.contains("width alone can't give a name.")
 }
 
+test "the review lists the spellings that only a lost name would be against" {
+  expect reported_gap(1262, :heavy, 11, "").contains("the marks allow JVST and LOVE equally.")
+  expect reported_gap(13923, :moderate, 2, "").contains("allow IOSEPH and JVDITH equally.")
+  expect reported_gap(20462, :heavy, 3, "").contains("allow COOK, IOYCE and WEBB equally.")
+  expect reported_gap(21159, :heavy, 3, "").contains("COOK, HVNT, IOYCE, JVDD and WEBB equally.")
+}
+
+test "a name with a surviving stroke still rules out a spelling" {
+  text = reported_gap(1930, :heavy, 4, "bvtler?")
+  expect text.contains("This carver wouldn't have spelled it BVTLER.")
+  expect text.contains("allow CARTER, PORTER and TURNER equally.")
+}
+
 test "the review shows the partial reading that would have restored a letter" {
   expect reported_gap(1, :moderate, 6, each("", "1...", "172.", "1728?", "1"))
     .contains("What they have in common is written [17..].")

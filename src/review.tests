@@ -62,37 +62,76 @@ fn credit_on(number: Int, wear: Wear, gap: Int, reading: Str) -> Text {
 
 test credit_on {
   // 1771 or 1772.
-  4, :moderate, 5, "177."   => "4/3"
-  4, :moderate, 5, "17.."   => "3/3"
-  4, :moderate, 5, "1.71"   => "2*/3"
-  4, :moderate, 5, "1771"   => "2*/4"
-  4, :moderate, 5, "178."   => "0*/0*"
-  4, :moderate, 5, "177..." => "0*/0*"
+  4, :moderate, 5, "177."       => "4/3"
+  4, :moderate, 5, "17.."       => "3/3"
+  4, :moderate, 5, "1.71"       => "2*/3"
+  4, :moderate, 5, "1771"       => "2*/4"
+  4, :moderate, 5, "178."       => "0*/0*"
+  4, :moderate, 5, "177..."     => "0*/0*"
   // Eight years, from 1728 to 1759.
-  1, :moderate, 6, "17.."   => "4/3"
-  1, :moderate, 6, "1..."   => "3/3"
-  1, :moderate, 6, "172."   => "1*/2*"
-  1, :moderate, 6, "1728"   => "1*/2*"
-  1, :moderate, 6, ""       => "3/3"
+  1, :moderate, 6, "17.."       => "4/3"
+  1, :moderate, 6, "1..."       => "3/3"
+  1, :moderate, 6, "172."       => "1*/2*"
+  1, :moderate, 6, "1728"       => "1*/2*"
+  1, :moderate, 6, ""           => "3/3"
   // 1764 or 1784.
-  21, :heavy, 3, "17.4"     => "4/3"
-  21, :heavy, 3, "1..4"     => "0*/0*"
+  21, :heavy, 3, "17.4"         => "4/3"
+  21, :heavy, 3, "1..4"         => "0*/0*"
   // 57, 58, 77 or 78.
-  21, :heavy, 7, ""         => "4/4"
-  21, :heavy, 7, ".."       => "4/3"
-  21, :heavy, 7, "5."       => "1*/2*"
+  21, :heavy, 7, ""             => "4/4"
+  21, :heavy, 7, ".."           => "4/3"
+  21, :heavy, 7, "5."           => "1*/2*"
   // Only ALICE.
-  21, :heavy, 1, "A..CE"    => "1/1"
-  21, :heavy, 1, "ALI.E"    => "0*/0*"
+  21, :heavy, 1, "A..CE"        => "1/1"
+  21, :heavy, 1, "ALI.E"        => "0*/0*"
   // COOPER or HOOPER.
-  44, :heavy, 2, ".OOPER"   => "4/3"
-  44, :heavy, 2, "..OPER"   => "3/3"
+  44, :heavy, 2, ".OOPER"       => "4/3"
+  44, :heavy, 2, "..OPER"       => "3/3"
   // No stroke is left of ANN, or of BAKER, but the other stones all have BAKER.
-  130, :moderate, 2, ""     => "4/4"
-  130, :moderate, 2, "ANN"  => "1*/2*"
-  130, :moderate, 2, "..."  => "1*/2*"
-  30, :light, 2, "BAKER"    => "4/3"
-  30, :light, 2, ""         => "1/1"
+  130, :moderate, 2, ""         => "4/4"
+  130, :moderate, 2, "ANN"      => "1*/2*"
+  130, :moderate, 2, "..."      => "1*/2*"
+  30, :light, 2, "BAKER"        => "4/3"
+  30, :light, 2, ""             => "1/1"
+  // JVST or LOVE. Only the handbook's names with I for J fit the forename, but it's lost.
+  1262, :heavy, 11, "JVST"      => "2*/4"
+  1262, :heavy, 11, "LOVE"      => "2*/4"
+  1262, :heavy, 11, ""          => "3/3"
+  1262, :heavy, 11, "...."      => "4/3"
+  // IOSEPH or JVDITH, and then the lost surname.
+  13923, :moderate, 2, "JVDITH" => "2*/4"
+  13923, :moderate, 2, "IOSEPH" => "2*/4"
+  13923, :moderate, 2, ""       => "3/3"
+  13923, :moderate, 2, ".....H" => "4/3"
+  13923, :moderate, 3, ""       => "4/4"
+  // Both names are lost.
+  20462, :heavy, 3, "IOYCE"     => "1*/2*"
+  20462, :heavy, 3, "COOK"      => "1*/2*"
+  21159, :heavy, 3, "JVDD"      => "1*/2*"
+  // The forename has strokes and can only be SAMUEL, so this carver cuts U.
+  1930, :heavy, 4, "BVTLER"     => "0*/0*"
+}
+
+// The last word of stone 1262 is JVST or LOVE, and its forename is lost.
+fn stone_1262(forename: Str, last_word: Str) -> Review {
+  made = exercise.invent(1262, :heavy)
+  var readings = samples.only_gap(11, last_word)
+  readings[2] = forename
+  Review.of(filled_in(made.worn, readings), made.companions)
+}
+
+test "a lost name that's left open clashes with nothing" {
+  done = stone_1262("", "JVST?")
+  expect done.findings[10].verdict.credit == 4 and done.clashes.is_empty()
+  expect done.findings[2].verdict.credit == 4
+  expect done.findings[2].supported.map(word => letters.to_text(word)) == ["BENI", "IANE"]
+}
+
+test "a guess at a lost name can still clash" {
+  done = stone_1262("IANE", "JVST?")
+  expect done.findings[10].verdict.credit == 4 and done.findings[2].verdict.credit == 1
+  expect done.clashes == [[samples.signs("IANE"), samples.signs("JVST")]]
+  expect stone_1262("IANE", "LOVE?").clashes.is_empty()
 }
 
 fn written_on(number: Int, wear: Wear, gap: Int, reading: Str) -> Text {
