@@ -6,7 +6,7 @@ import ./handbook_page
 import ./picture
 import ./prose
 import ./recorder { Handbook }
-import ./samples { companions, cut, erase, mary }
+import ./samples { ann, companions, cut, erase, mary }
 import ./weather { Wear }
 
 // The indexes of some words on Mary's stone.
@@ -225,16 +225,6 @@ const telling: List<Epitaph> = [
   Epitaph { ..mary, closing: "GOD IS JUST" },
 ]
 
-// This shares no phrase with Mary's stone, and shows no more than hers does.
-const ann = Epitaph {
-  ..mary,
-  opening: "HERE RESTS",
-  forename: "ANN",
-  surname: "WEBB",
-  description: "A DEAR FRIEND",
-  closing: "AT PEACE",
-}
-
 test "a habit counts even if just one part of one stone shows it" {
   carver = each(samples.plain_hand, Hand { habits: copy Habit.all })
   var texts = [ann, mary, ann, mary]
@@ -242,6 +232,20 @@ test "a habit counts even if just one part of one stone shows it" {
   others = texts[..3].map(text => cut(text, carver))
 
   expect_as_recorder_finds(without([each(forename, forename + 1)], texts[3], carver), others)
+}
+
+test "they're the plain model's when only smooth stone is left of a name" {
+  carver = each(samples.plain_hand, Hand { habits: copy Habit.all })
+  text = Epitaph {
+    ..mary,
+    forename: each("JANE", "LUCY", "WILLIAM"),
+    surname: each("HALL", "JUDD"),
+  }
+
+  var worn = without([town, rest, rest + 1, rest + 2], text, carver)
+  erase(edit worn, forename + 1)
+  samples.erase_strokes(edit worn, forename)
+  expect_as_recorder_finds(worn, [ann, mary, ann].map(other => cut(other, carver)))
 }
 
 test "the dates' own words can be all that shows old spelling" {

@@ -195,8 +195,17 @@ fn tidied(readings: [Text]) -> List<Text> { Set.of(readings).keys().sorted() }
 pub fn Handbook.supported(self, worn_picture: Str, other_pictures: [Text]) -> List<List<Text>> {
   worn = read_face(worn_picture)
   others = other_pictures.map(picture => read_face(picture))
-  carvers = @carvers()
-    .filter(habits => worn.all((title, _) => @accounts(worn, others, title, habits).size > 0))
+
+  // A lost name shows no habit, though the other stones' names still do.
+  lost = @lost_titles(worn, others)
+  carvers = @carvers().filter(habits => worn.all((title, _) => {
+    if lost.has(title) {
+      others.all(face => @phrases_on(face, title, habits).size > 0)
+    } else {
+      @accounts(worn, others, title, habits).size > 0
+    }
+  }))
+
   lives = @lives(worn, others)
   var readings = List<List<Text>>()
   for title, spaces in worn {
@@ -222,16 +231,20 @@ pub fn Handbook.supported(self, worn_picture: Str, other_pictures: [Text]) -> Li
 // The indexes of the names that the guide calls lost, among all of the stone's words.
 pub fn Handbook.lost_names(self, worn_picture: Str, other_pictures: [Text]) -> List<Int> {
   worn = read_face(worn_picture)
-  others = other_pictures.map(picture => read_face(picture))
+  forename = worn["Openings"].size
+  @lost_titles(worn, other_pictures.map(picture => read_face(picture)))
+    .map(title => if title == "Forenames" { forename } else { forename + 1 })
+}
+
+fn Handbook.lost_titles(self, worn: Face, others: [Face]) -> List<Text> {
   is_surname_shared = @carvers().any(habits => {
     theirs = others.map(face => @phrases_on(face, "Surnames", habits))
     theirs.all(names => names.size > 0 and names == theirs[0])
   })
 
-  forename = worn["Openings"].size
-  var lost = List<Int>()
-  if is_bare(worn["Forenames"][0]) { lost.push(forename) }
-  if is_bare(worn["Surnames"][0]) and not is_surname_shared { lost.push(forename + 1) }
+  var lost = List<Text>()
+  if is_bare(worn["Forenames"][0]) { lost.push("Forenames") }
+  if is_bare(worn["Surnames"][0]) and not is_surname_shared { lost.push("Surnames") }
   lost
 }
 

@@ -1,8 +1,10 @@
 import random
 import ./epitaph { Epitaph }
 import ./exercise
+import ./hand
+import ./handbook { Part }
 import ./partial
-import ./samples { companions, cut, erase, filled_in, mary, worn_mary }
+import ./samples { ann, companions, cut, erase, filled_in, mary, worn_mary }
 import ./weather { Wear }
 
 fn reviewed(readings: [Str], worn: Stone = worn_mary()) -> Review {
@@ -160,6 +162,66 @@ test "smooth stone doesn't save a name" {
   var face = cut(mary)
   erase(edit face, 3, 0, 19)
   expect reviewed([], face).findings[0].is_lost_name
+}
+
+fn any_of<T: Copy>(items: [T], edit rng: random.Rng) -> T { items[rng.below(items.size)] }
+
+// The clashes, and what's found of each gap that isn't in this part.
+fn all_but(
+  part: Part,
+  done: Review,
+) -> (List<List<List<Sign>>>, List<(List<List<Letter>>, Verdict, Fault?)>) {
+  rest = done.findings.filter(finding => finding.gap.word.part != part)
+  (done.clashes, rest.map(finding => (finding.supported, finding.verdict, finding.fault)))
+}
+
+test "whichever name was lost, and however, the rest of the review is the same" (seed: u16) {
+  set_time_limit(120s)
+
+  var rng = random.new(seed)
+  carver = any_of(hand.all, edit rng)
+  part: Part = if rng.chance(0.5) { :forename } else { :surname }
+  text = Epitaph {
+    ..mary,
+    forename: any_of(handbook.stock(:forename), edit rng),
+    surname: any_of(handbook.stock(:surname), edit rng),
+    description: any_of(handbook.stock(:description), edit rng),
+    closing: any_of(handbook.stock(:closing), edit rng),
+  }
+
+  // The other stones show no habit but old spelling, and this one loses most of its words.
+  others = [ann, mary, ann].map(other => cut(other, carver))
+  var wording = text.wording(carver), worn = cut(text, carver), losses = List<Size>()
+  for index, word in wording {
+    if word.part == part or (word.part != :dates and rng.chance(0.8)) { losses.push(index) }
+  }
+
+  for index in losses { erase(edit worn, index) }
+  choices = Review.of(Sheet.new(worn), others).findings.map(finding => {
+    if finding.gap.word.part == part {
+      ""
+    } else {
+      letters.to_text(any_of(finding.supported, edit rng))
+    }
+  })
+
+  readings = choices.map(reading => reading[..])
+  expected = all_but(part, Review.of(filled_in(worn, readings), others))
+  lost = wording.find_where(word => word.part == part) else panic("the name is missing")
+  for name in handbook.stock(part) {
+    wording[lost].text = carver.spell(name)[0]
+    var renamed = stone.carve(wording)
+    keeps_smooth_stone = rng.chance(0.5)
+    for index in losses {
+      if index == lost and keeps_smooth_stone {
+        samples.erase_strokes(edit renamed, index)
+      } else {
+        erase(edit renamed, index)
+      }
+    }
+
+    expect all_but(part, Review.of(filled_in(renamed, readings), others)) == expected
+  }
 }
 
 test "every stone can be finished for full credit" (number: u32, wear: Wear) {

@@ -38,6 +38,16 @@ pub const mary = Epitaph {
   closing: "REST IN PEACE",
 }
 
+// This shares no phrase with Mary's stone, and shows no more than hers does.
+pub const ann = Epitaph {
+  ..mary,
+  opening: "HERE RESTS",
+  forename: "ANN",
+  surname: "WEBB",
+  description: "A DEAR FRIEND",
+  closing: "AT PEACE",
+}
+
 pub const plain_hand = Hand { habits: [] }
 
 pub fn cut(text: Epitaph, carver: Hand = plain_hand) -> Stone { stone.carve(text.wording(carver)) }
@@ -68,6 +78,16 @@ pub fn erase(edit face: Stone, index: Size, start: Int = 0, end: Int? = none) {
   word = face.words[index]
   for column in word.start + start..word.start + (end else word.width()) {
     for band in 0..3 { face.wear(column, word.line * 3 + band) }
+  }
+}
+
+// Wears away just the strokes of the word with that index, and leaves its smooth stone.
+pub fn erase_strokes(edit face: Stone, index: Size) {
+  word = face.words[index]
+  for x, trace in copy face.traces(word) {
+    for band, spot in trace {
+      if spot != :sound(:uncut) { face.wear(word.start + x, word.line * 3 + band) }
+    }
   }
 }
 
