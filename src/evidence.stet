@@ -13,7 +13,7 @@ pub type Account = List<List<Letter>>
 type Accounts = Map<Part, List<Account>>
 
 // For each of the workshop's hands, the accounts that fit the marks, the handbook and the workshop
-// together.
+// together. Only a lost name can have none.
 pub data Evidence { workshop: Workshop, by_hand: List<Accounts> }
 
 // No gap for an age is wide enough for three digits, and none for a year is for five.
@@ -42,12 +42,17 @@ pub fn weigh(worn: Stone, companions: [Stone]) -> Evidence {
   var known = workshop.study(companions)
 
   // The worn stone shows habits too: a hand is ruled out if it can't account for some part of it.
-  known.hands = known.hands.filter(carver => {
-    Part.all.all(part => not accounts_in_hand(carver, part, worn, known).is_empty())
-  })
+  // A lost name needn't be the handbook's, so any hand could have cut it.
+  known.hands = known.hands.filter(carver => Part.all.all(part => {
+    is_lost(part, worn, known) or not accounts_in_hand(carver, part, worn, known).is_empty()
+  }))
 
   by_hand = known.hands.map(carver => accounts_of(carver, worn, known))
   Evidence { workshop: known, by_hand }
+}
+
+fn is_lost(part: Part, worn: Stone, known: Workshop) -> Bool {
+  worn.words_of(part).any(word => known.is_lost_name(part, worn.traces(word)))
 }
 
 fn accounts_of(carver: Hand, worn: Stone, known: Workshop) -> Accounts {
@@ -112,26 +117,18 @@ pub fn Evidence.readings(self, part: Part, position: Size) -> List<List<Letter>>
   distinct(@by_hand.flat_map(accounts => accounts[part].map(account => account[position]))).sorted()
 }
 
-// No list holds every name, so one with no stroke left is lost, unless the other stones give it.
-pub fn Evidence.is_lost_name(self, part: Part, traces: [marks.Trace]) -> Bool {
-  claim result
-    == ((part == :forename or (part == :surname and not @workshop.shared.has(:surname)))
-      and every trace in traces {
-        every spot in trace { spot is :worn | :sound(:uncut) }
-      })
-
-  if traces.any(trace => marks.has_stroke(trace)) { return false }
-  part == :forename or (part == :surname and not @workshop.shared.has(part))
-}
-
 // A reading of the word at this position in a part, and the supported readings that it matches.
 pub data Proposal { part: Part, position: Size, reading: List<Sign>, matches: List<List<Letter>> }
 
-// Whether one carver could have cut a match of each of these, on one stone.
+// Whether one carver could have cut a match of each of these, on one stone. A part with none of
+// them is against no hand, even if it's a lost name that has no account.
 pub fn Evidence.allows_together(self, proposals: [Proposal]) -> Bool {
   @by_hand.any(accounts => Part.all.all(part => {
     in_part = proposals.filter(proposal => proposal.part == part)
-    accounts[part].any(account => in_part.all(word => word.matches.has(account[word.position])))
+    in_part.is_empty()
+      or accounts[part].any(
+        account => in_part.all(word => word.matches.has(account[word.position]))
+      )
   }))
 }
 

@@ -60,7 +60,11 @@ fn wear_instructively(fresh: Stone, wear: Wear, companions: [Stone], edit rng: R
 }
 
 fn has_close_call(worn: Stone, companions: [Stone]) -> Bool {
-  found = evidence.weigh(worn, companions)
+  var found = evidence.weigh(worn, companions)
+
+  // Unlike the review, this takes even a lost name to be the handbook's. Changing that would change
+  // which stone some numbers give.
+  found.by_hand.retain(accounts => accounts.all((_, of_part) => not of_part.is_empty()))
   for part in Part.all {
     for position in 0..worn.words_of(part).size {
       if 1 < found.readings(part, position).size <= credit.most_worth_naming { return true }

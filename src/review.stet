@@ -42,8 +42,8 @@ pub fn Review.of(notes: Sheet, companions: [Stone]) -> Review {
     finding.gap == gap
       and finding.supported == evidence.weigh(notes.worn, companions)
         .readings(gap.word.part, position_of(gap.index, notes.worn))
-      and finding.is_lost_name
-        == evidence.weigh(notes.worn, companions).is_lost_name(gap.word.part, notes.traces(gap))
+      and finding.is_lost_name == evidence.weigh(notes.worn, companions).workshop
+        .is_lost_name(gap.word.part, notes.traces(gap))
       and finding.verdict
         == credit.judge(gap.answer, notes.traces(gap), finding.supported, finding.is_lost_name)
       and finding.written == transcript.of_word(gap.answer, notes.traces(gap))
@@ -91,7 +91,7 @@ fn examine(gap: Gap, notes: Sheet, found: Evidence) -> Finding {
 
   position = position_of(gap.index, notes.worn)
   supported = found.readings(gap.word.part, position)
-  is_lost_name = found.is_lost_name(gap.word.part, notes.traces(gap))
+  is_lost_name = found.workshop.is_lost_name(gap.word.part, notes.traces(gap))
   verdict = credit.judge(gap.answer, notes.traces(gap), supported, is_lost_name)
   fault: Fault? = if notes.misfit(gap) is some(misfit) {
     :marks(misfit)

@@ -1,6 +1,7 @@
 // What can be learned about a workshop by reading its better-preserved stones.
 import ./hand { Hand }
 import ./handbook { Part }
+import ./marks
 import ./stone { Stone }
 
 pub data Workshop {
@@ -12,6 +13,18 @@ pub data Workshop {
   // The years in which the workshop could have cut another stone.
   first_year: Int,
   last_year: Int,
+}
+
+// No list holds every name, so one with no stroke left is lost, unless the other stones give it.
+pub fn Workshop.is_lost_name(self, part: Part, traces: [marks.Trace]) -> Bool {
+  claim result
+    == ((part == :forename or (part == :surname and not @shared.has(:surname)))
+      and every trace in traces {
+        every spot in trace { spot is :worn | :sound(:uncut) }
+      })
+
+  if traces.any(trace => marks.has_stroke(trace)) { return false }
+  part == :forename or (part == :surname and not @shared.has(part))
 }
 
 fn read_part(companion: Stone, part: Part) -> List<Text> {
