@@ -17,6 +17,7 @@ None.
    smooth under it, even without colour.
 8. Each sheet that I handed in has exactly one line in the index, and no other sheet has any.
 9. A handbook name is filed in the same place, however its carver spelt it.
+10. What's supported for one word never depends on the width or the marks of another that's a lost name.
 
 ## Other rules
 - A word is a gap if the marks leave any letter of it unsettled, however obvious the word is. The stops
@@ -28,8 +29,8 @@ None.
 - An age is the year of death less the year of birth, or one less.
 - A workshop's years of death are at most 30 apart. An opening, surname, description or closing that
   all three other stones share is on the worn one too.
-- A carver keeps each habit always or never. The worn stone is evidence of habits too, and a habit
-  that no stone shows either way leaves both spellings supported.
+- A carver keeps each habit always or never. The worn stone is evidence of habits too, apart from its
+  lost names, and a habit that no stone shows either way leaves both spellings supported.
 - The handbook opens at the selected gap's part. The letters and all of the other parts follow it.
 - Each gap is judged by the stone, and not by the learner's other readings. Supported readings that
   can't all be right, because they'd mix phrases, habits or dates, keep their credit. The review

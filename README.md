@@ -71,6 +71,10 @@ No list holds every name, so width alone can't give one. A forename with no surv
 names fit, leaving a lost name open earns 4. A supported name, or a partial reading that matches one,
 is a guess, and earns 1 stated and 2 queried.
 
+A lost name shows no habit, by its width or by its smooth stone. It never rules out a reading of
+another word, even of the other lost name. It never makes other readings clash, though a guess that you
+type for it can. A name with a surviving stroke does show habits.
+
 ## The index
 
 After the reviews comes an index, with a line for each sheet that you handed in. It's printed after
@@ -129,6 +133,8 @@ cover showing or printing the results, and they don't rule out stopping with an 
 - **Which readings are supported.** For names, phrases, dates, habits and shared phrases, they're
   compared with a plain model that has only the handbook's text and the stones' pictures. That's
   done on generated stones, and on made-up ones in all 16 hands.
+- **That a lost name shows no habit.** On made-up stones it's swapped for each of the handbook's names,
+  and the other gaps' supported readings, credit and clashes have to stay the same.
 - **That each stone is fair:** it has a gap, what was carved fits and is supported, the other
   stones are legible, and answering as the guide teaches earns full credit.
   The gate checks stones 1 to 300 in each wear, and some generated numbers.

@@ -59,6 +59,10 @@ fn lost_names() -> List<Paragraph> {
     plain(
       "No list holds every name. A forename with no surviving stroke is lost. So is such a surname, unless all three other stones share it. However few names fit, leaving a lost name open earns {Verdict.rightly_left.credit}. A supported name, or a partial reading that matches one, earns {Verdict.stated_guess.credit} stated and {Verdict.queried_guess.credit} queried."
     ),
+    blank(),
+    plain(
+      "A lost name shows no habit, by its width or by its smooth stone, so it never rules out a reading of another word. A name with a surviving stroke does show habits."
+    ),
   ]
 }
 

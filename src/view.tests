@@ -209,13 +209,19 @@ fn running_text(shown: Str) -> Text { shown.replace("┃", " ").words().list().j
 
 test "on the smallest screen, the guide leads on to dots and lost names" {
   expect screen_after(back_tab, smallest).contains("Press ↓ to read on.")
-  rest = running_text(screen_after(back_tab + down.repeat(30), smallest))
+  rest = running_text(screen_after(back_tab + down.repeat(23), smallest))
   expect rest.contains("A full stop types a dot") and rest.contains("an open gap earns only 3")
   expect rest.contains("only where they differ 4 3")
     and rest.contains("two or three 2 3 only some of more 1 2")
   expect rest.contains("A forename with no surviving stroke is lost.")
   expect rest.contains("leaving a lost name open earns 4.")
     and rest.contains("1 stated and 2 queried.")
+}
+
+test "the guide says that a lost name shows no habit" {
+  end = running_text(screen_after(back_tab + down.repeat(40), smallest))
+  expect end.contains("A lost name shows no habit, by its width or by its smooth stone")
+  expect end.contains("A name with a surviving stroke does show habits.")
 }
 
 // The rows of the handbook that are in view, without the margin or the scroll bar.
