@@ -17,6 +17,11 @@ test line_if_left_open {
   73  => "unknown, unknown, died 1669 (stone 73, light)"
 }
 
+test "a surname that's read as a handbook forename is given its ordinary spelling" {
+  notes = samples.filled_in(exercise.invent(59, :moderate).worn, samples.only_gap(3, "IAMES"))
+  expect Entry.of(notes, 59, :moderate).line() == "[James], unknown, died 1740 (stone 59, moderate)"
+}
+
 // Mary Hall's stone has just its year of death and the ends of its names worn away.
 fn line_for(forename: Str, surname: Str, year: Str) -> Text {
   var face = samples.cut(samples.mary)

@@ -140,3 +140,34 @@ test "a partial reading clashes if none of its matches could be right" {
     .contains("Each of 1764 and 5. is possible")
   expect not reported(["", "", "1764", "", "", "", "7."], made).contains("Each of")
 }
+
+test "a word that goes against a shared phrase is told what the other stones have" {
+  expect reported_gap(7, :light, 3, "MORI").contains(
+    "MORI goes against the other stones. As the workshop's stones all have REST IN PEACE, the marks allow only REST."
+  )
+}
+
+test "a stock word is told if the rest of its line rules it out" {
+  expect reported_gap(2, :moderate, 8, "JUST").contains(
+    "0/4 [JUS]T, line 6. It fits, but isn't supported. No stock phrase with JUST there fits the whole line."
+  )
+}
+
+test "a figure that begins with 0 is told that none is written so" {
+  expect reported_gap(21, :heavy, 7, "09").contains("No year or age is written as 09.")
+}
+
+test "a forename that's read as a surname is told that it isn't in the handbook there" {
+  expect reported_gap(59, :moderate, 3, "IAMES")
+    .contains("The handbook doesn't have IAMES for this place.")
+}
+
+test "separate clashes are named one after the other" {
+  readings = ["", "JANE?", "IOYCE?", "", "", "1611?", "", "50?"]
+  text = reported(readings, exercise.invent(837, :moderate))
+  expect text.contains("Stone 837, moderate wear: 18 of 32")
+  expect text.lines().filter(line => line.contains("Each of")) == [
+    "  Each of 1611 and 50 is possible, but they can't all be right together.",
+    "  Each of JANE and IOYCE is possible, but they can't all be right together.",
+  ]
+}

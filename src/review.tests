@@ -112,6 +112,11 @@ test credit_on {
   21159, :heavy, 3, "JVDD"      => "1*/2*"
   // The forename has strokes and can only be SAMUEL, so this carver cuts U.
   1930, :heavy, 4, "BVTLER"     => "0*/0*"
+  // These fit, and each has a different objection against it.
+  7, :light, 3, "MORI"          => "0*/0*"
+  2, :moderate, 8, "JUST"       => "0*/0*"
+  21, :heavy, 7, "09"           => "0*/0*"
+  59, :moderate, 3, "IAMES"     => "0*/0*"
 }
 
 // The last word of stone 1262 is JVST or LOVE, and its forename is lost.
@@ -134,6 +139,13 @@ test "a guess at a lost name can still clash" {
   expect done.findings[10].verdict.credit == 4 and done.findings[2].verdict.credit == 1
   expect done.clashes == [[samples.signs("IANE"), samples.signs("JVST")]]
   expect stone_1262("IANE", "LOVE?").clashes.is_empty()
+}
+
+test "readings in two separate clashes all keep their credit" {
+  made = exercise.invent(837, :moderate)
+  readings = ["", "JANE?", "IOYCE?", "", "", "1611?", "", "50?"]
+  done = Review.of(filled_in(made.worn, readings), made.companions)
+  expect [2, 3, 6, 8].map(gap => done.findings[gap - 1].verdict.credit) == [4, 4, 2, 4]
 }
 
 fn written_on(number: Int, wear: Wear, gap: Int, reading: Str) -> Text {

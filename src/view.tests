@@ -10,6 +10,7 @@ import ./weather { Wear }
 
 const left = "\x1b[D"
 const right = "\x1b[C"
+const up = "\x1b[A"
 const down = "\x1b[B"
 const page_down = "\x1b[6~"
 const back_tab = "\x1b[Z"
@@ -22,6 +23,10 @@ type Player { state: App, session: ui.Session }
 
 fn Player.new(size: (Int, Int) = (80, 24)) -> Player {
   Player { state: App.new(samples.mary_exercise()), session: ui.Session.new(size) }
+}
+
+fn Player.on_stone(number: Int, wear: Wear) -> Player {
+  Player { ..Player.new(), state: App.new(exercise.invent(number, wear)) }
 }
 
 // Returns the text on the screen after these keys are typed.
@@ -90,6 +95,19 @@ test "each gap keeps its reading until it's cleared" {
   expect screen_after("mary?{delete}") == screen_after("")
 }
 
+test "Up and Down choose a gap on the Stone page, and come round at the ends" {
+  var player = Player.on_stone(21, :heavy)
+  expect player.press(up).contains("Gap 10 of 10")
+  expect player.press(down).contains("Gap 1 of 10")
+}
+
+test "text that the terminal sends as a paste types nothing" {
+  var player = Player.on_stone(21, :heavy)
+  before = player.press("")
+  expect player.press("\x1b[200~MARY\x1b[201~") == before
+  expect player.press("MARY").contains("wide: MARY")
+}
+
 test "Esc asks before quitting, and the answer isn't typed into the gap" {
   var player = Player.new()
   expect player.press(escape).contains("Stop for today?")
@@ -152,6 +170,26 @@ test "a sheet that's handed in can be looked at, and not changed" {
   looking = screen_after("{careful}\ry\t\t")
   expect looking.contains("Handed in, for 4 of 4. Soundly restored.")
   expect screen_after("{careful}\ry\t\tx?\x7f\x7f{delete}") == looking
+}
+
+test "Esc says what quitting would lose, and a capital Y or N does what a small one does" {
+  var player = Player.on_stone(21, :heavy)
+  stone_shown = player.press("")
+  expect player.press(escape).contains("This stone's readings will be lost.")
+  expect player.press("N") == stone_shown
+
+  review_shown = player.press("\t\t\t\rY")
+  expect review_shown.contains("Stone 21, heavy wear: ")
+  expect player.press(escape).contains("Your reviews will be printed.")
+  expect player.press("N") == review_shown
+  expect player.press("N").contains("No. 22, heavy wear")
+}
+
+test "Enter goes on from a reading that doesn't fit only once it's handed in" {
+  var player = Player.on_stone(21, :heavy)
+  expect player.press("ALI\r").contains("Gap 1 of 10")
+  expect player.press("\t\t\t\ry\t\t").contains("Handed in, for 0 of 4. Your reading didn't fit.")
+  expect player.press("\r").contains("Gap 2 of 10")
 }
 
 test "good work leads on to a stone that's more worn, and the reviews are kept" {
