@@ -1,7 +1,7 @@
 // Works out which readings the evidence supports. It's given only what the learner can see.
 import ./hand { Hand }
 import ./handbook { Part, age_position, death_year_position }
-import ./letters { Letter, Sign, carved }
+import ./letters { Letter, carved }
 import ./marks { could_become }
 import ./stone { Stone }
 import ./workshop { Workshop }
@@ -16,9 +16,8 @@ type Accounts = Map<Part, List<Account>>
 // together. Only a lost name can have none.
 pub data Evidence { workshop: Workshop, by_hand: List<Accounts> }
 
-// No gap for an age is wide enough for three digits, and none for a year is for five.
+// No gap for an age is wide enough for three digits.
 pub const greatest_age = 99
-const greatest_year = 9999
 
 // Each word of the account fits its own space.
 pub spec fn fits_spaces(account: [[Letter]], spaces: [stone.Word], worn: Stone) -> Bool {
@@ -89,18 +88,15 @@ fn fits_all(account: Account, spaces: [stone.Word], worn: Stone) -> Bool {
 // Every set of dates that adds up, and whose year of death and age fit their marks.
 fn likely_dates(worn: Stone, known: Workshop) -> List<Text> {
   spaces = worn.words_of(:dates)
-  years =
-    numbers_that_fit(known.first_year, known.last_year, worn.traces(spaces[death_year_position]))
-  ages = numbers_that_fit(0, greatest_age, worn.traces(spaces[age_position]))
+  years = marks.numbers_that_fit(
+    known.first_year,
+    known.last_year,
+    worn.traces(spaces[death_year_position]),
+  )
+  ages = marks.numbers_that_fit(0, greatest_age, worn.traces(spaces[age_position]))
   years.flat_map(
     died => ages.flat_map(age => handbook.possible_lives(died, age).map(life => life.phrase()))
   )
-}
-
-fn numbers_that_fit(least: Int, greatest: Int, traces: [marks.Trace]) -> List<Int> {
-  List
-    .filled_by(greatest - least + 1, i => least + i)
-    .filter(number => marks.fits(letters.of_text("{number}"), traces))
 }
 
 // The supported readings of the word at this position in a part, in alphabetical order.
@@ -117,40 +113,6 @@ pub fn Evidence.readings(self, part: Part, position: Size) -> List<List<Letter>>
   distinct(@by_hand.flat_map(accounts => accounts[part].map(account => account[position]))).sorted()
 }
 
-// A reading of the word at this position in a part, and the supported readings that it matches.
-pub data Proposal { part: Part, position: Size, reading: List<Sign>, matches: List<List<Letter>> }
-
-// Whether one carver could have cut a match of each of these, on one stone. A part with none of
-// them is against no hand, even if it's a lost name that has no account.
-pub fn Evidence.allows_together(self, proposals: [Proposal]) -> Bool {
-  @by_hand.any(accounts => Part.all.all(part => {
-    in_part = proposals.filter(proposal => proposal.part == part)
-    in_part.is_empty()
-      or accounts[part].any(
-        account => in_part.all(word => word.matches.has(account[word.position]))
-      )
-  }))
-}
-
-// Separate sets of these that can't all be right. Each set could be, without any one of its own.
-pub fn Evidence.clashes(self, take proposals: List<Proposal>) -> List<List<Proposal>> {
-  require @allows_together([])
-
-  var clashes = List<List<Proposal>>()
-  while not @allows_together(proposals) {
-    var clash = copy proposals
-    for spared in proposals {
-      without = clash.filter(proposal => proposal != spared)
-      if not @allows_together(without) { clash = without }
-    }
-
-    proposals.retain(proposal => not clash.has(proposal))
-    clashes.push(clash)
-  }
-
-  clashes
-}
-
 // What narrows a word's readings, besides the marks.
 pub type Basis = stock | shared_phrase(Text) | arithmetic(first_year: Int, last_year: Int)
 
@@ -162,64 +124,4 @@ pub fn Evidence.basis(self, part: Part, position: Size) -> Basis {
   } else {
     :stock
   }
-}
-
-// What stands against a reading that fits the marks but isn't supported.
-pub type Objection =
-  // This is all that's said of a partial reading, whose fillings can each fail in their own way.
-  | matches_nothing
-  | not_in_handbook
-  | against_habits
-  | against_companions
-  | against_rest_of_line
-  | not_a_figure
-  | against_dates
-  | against_working_years
-
-pub fn Evidence.objection(
-  self,
-  part: Part,
-  position: Size,
-  reading: [Letter],
-  worn: Stone,
-) -> Objection {
-  word = letters.to_text(reading)
-  if handbook.is_figure(part, position) {
-    objection_to_figure(word, position, worn)
-  } else if not is_stock_word(word, part, hand.all) {
-    :not_in_handbook
-  } else if not is_stock_word(word, part, @workshop.hands) {
-    :against_habits
-  } else if @workshop.shared.has(part) {
-    :against_companions
-  } else {
-    :against_rest_of_line
-  }
-}
-
-// If the dates can add up with this figure, only the workshop's years can have ruled it out.
-fn objection_to_figure(word: Str, position: Size, worn: Stone) -> Objection {
-  figure = word.to_int() else return :not_a_figure
-  if word.starts_with("0") { return :not_a_figure }
-
-  spaces = worn.words_of(:dates)
-  [births, deaths, ages] = handbook.figure_positions.map(at => {
-    Set.of(
-      if at == position {
-        [figure]
-      } else {
-        numbers_that_fit(0, greatest_year, worn.traces(spaces[at]))
-      }
-    )
-  }) else panic("the dates don't have three figures")
-
-  adds_up = deaths.any(died => {
-    ages.any(age => handbook.possible_lives(died, age).any(life => births.has(life.born)))
-  })
-
-  if adds_up { :against_working_years } else { :against_dates }
-}
-
-fn is_stock_word(word: Str, part: Part, hands: [Hand]) -> Bool {
-  hands.any(carver => handbook.stock(part).any(phrase => carver.spell(phrase).has(word)))
 }

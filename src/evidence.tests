@@ -6,42 +6,31 @@ import ./handbook_page
 import ./picture
 import ./prose
 import ./recorder { Handbook }
-import ./samples { ann, companions, cut, erase, mary }
+import ./samples {
+  age_at, ann, born_at, closing_at, companions, cut, died_at, erase, forename_at, mary, surname_at,
+  town_at, without,
+}
 import ./weather { Wear }
-
-// The indexes of some words on Mary's stone.
-const forename = 3
-const town = 7
-const born = 9
-const died = 11
-const age = 13
-const rest = 14
 
 fn readings_of(face: Stone, part: Part, position: Size, others: [Stone] = companions()) -> Text {
   weigh(face, others).readings(part, position).map(word => letters.to_text(word)).join(" ")
 }
 
-fn without(indexes: [Int], text: Epitaph = mary, carver: Hand = samples.plain_hand) -> Stone {
-  var face = cut(text, carver)
-  for index in indexes { erase(edit face, index) }
-  face
-}
-
 test "the length of a gap narrows the names, and each surviving stroke narrows them further" {
-  expect readings_of(without([forename]), :forename, 0) == "ALICE HUGH MARY SAML"
+  expect readings_of(without([forename_at]), :forename, 0) == "ALICE HUGH MARY SAML"
   var face = cut(mary)
-  erase(edit face, forename, 1)
+  erase(edit face, forename_at, 1)
   expect readings_of(face, :forename, 0) == "HUGH MARY"
 }
 
 test "a habit changes which names fit" {
   carver = Hand { habits: [:v_for_u] }
-  expect readings_of(without([forename], mary, carver), :forename, 0, companions(carver))
+  expect readings_of(without([forename_at], mary, carver), :forename, 0, companions(carver))
     == "ALICE MARY RVTH SAML"
 }
 
 test "a habit that no stone shows either way allows both spellings" {
-  face = without([forename], Epitaph { ..mary, forename: "ANN" })
+  face = without([forename_at], Epitaph { ..mary, forename: "ANN" })
   expect readings_of(face, :forename, 0) == "ANN EDW ELIZ"
 }
 
@@ -51,39 +40,22 @@ test "a habit that only the worn stone shows still counts" {
 }
 
 test "the rest of a phrase narrows its lost word" {
-  expect readings_of(without([town]), :description, 2) == "BATH YORK"
+  expect readings_of(without([town_at]), :description, 2) == "BATH YORK"
 }
 
 test "a phrase that all of the other stones share is expected here" {
-  expect readings_of(without([rest, rest + 1, rest + 2]), :closing, 2) == "PEACE"
-  expect weigh(cut(mary), companions()).objection(:closing, 2, letters.of_text("HOPE"), cut(mary))
-    == :against_companions
+  expect readings_of(without([closing_at, closing_at + 1, closing_at + 2]), :closing, 2) == "PEACE"
 }
 
 test "two dates give the third to within a year" {
-  expect readings_of(without([age]), :dates, 5) == "58 59"
-  expect readings_of(without([born]), :dates, 1) == "1720 1721"
-  expect readings_of(without([died]), :dates, 3) == "1780 1781"
+  expect readings_of(without([age_at]), :dates, 5) == "58 59"
+  expect readings_of(without([born_at]), :dates, 1) == "1720 1721"
+  expect readings_of(without([died_at]), :dates, 3) == "1780 1781"
 }
 
 test "with every figure lost, only the workshop's years are left" {
-  years = readings_of(without([born, died, age]), :dates, 3).words().list()
+  years = readings_of(without([born_at, died_at, age_at]), :dates, 3).words().list()
   expect years.size == 41 and years[0] == "1760" and years[40] == "1800"
-}
-
-fn figure_at(position: Size, digits: Str) -> Proposal {
-  Proposal {
-    part: :dates,
-    position,
-    reading: samples.signs(digits),
-    matches: [letters.of_text(digits)],
-  }
-}
-
-test "readings can be supported one by one, and not together" {
-  found = weigh(without([born, age]), companions())
-  expect found.allows_together([figure_at(1, "1740"), figure_at(5, "40")])
-  expect not found.allows_together([figure_at(1, "1740"), figure_at(5, "59")])
 }
 
 test "the basis names what narrows a word" {
@@ -91,16 +63,6 @@ test "the basis names what narrows a word" {
   expect found.basis(:forename, 0) == :stock and found.basis(:dates, 4) == :stock
   expect found.basis(:dates, 5) == :arithmetic(1760, 1800)
   expect found.basis(:closing, 1) == :shared_phrase("REST IN PEACE")
-}
-
-test "an objection names what's against a reading" {
-  face = without([forename, town, age])
-  found = weigh(face, companions())
-  expect found.objection(:forename, 0, letters.of_text("MAUD"), face) == :not_in_handbook
-  expect found.objection(:forename, 0, letters.of_text("RVTH"), face) == :against_habits
-  expect found.objection(:description, 2, letters.of_text("DEAR"), face) == :against_rest_of_line
-  expect found.objection(:dates, 5, letters.of_text("12"), face) == :against_dates
-  expect found.objection(:dates, 5, letters.of_text(each("5E", "09")), face) == :not_a_figure
 }
 
 test "what the carver cut is always supported, and all that's supported fits" (
@@ -143,9 +105,9 @@ fn as_text(readings: [Text]) -> Text { Set.of(readings).keys().sorted().join(" "
 
 test "the supported figures are just those that the handbook's rules allow" (seed: u16) {
   face = randomly_worn(seed)
-  births = List.filled_by(400, i => 1500 + i).filter(year => fits_at(face, born, "{year}"))
-  deaths = List.filled_by(400, i => 1500 + i).filter(year => fits_at(face, died, "{year}"))
-  ages = List.filled_by(130, i => i).filter(years => fits_at(face, age, "{years}"))
+  births = List.filled_by(400, i => 1500 + i).filter(year => fits_at(face, born_at, "{year}"))
+  deaths = List.filled_by(400, i => 1500 + i).filter(year => fits_at(face, died_at, "{year}"))
+  ages = List.filled_by(130, i => i).filter(years => fits_at(face, age_at, "{years}"))
 
   var allowed = List<[Text; 3]>()
   for death in deaths {
@@ -167,7 +129,7 @@ test "the supported words are just those of the stock phrases that fit" (seed: u
   allowed = handbook.stock(:description)
     .map(phrase => phrase.words().map(word => Text(word)))
     .filter(words => {
-      words.size == 3 and [0, 1, 2].all(at => fits_at(face, town - 2 + at, words[at]))
+      words.size == 3 and [0, 1, 2].all(at => fits_at(face, town_at - 2 + at, words[at]))
     })
 
   for at in 0..3 {
@@ -208,9 +170,9 @@ test "every word's supported readings are the plain model's" (
 
 test "in every hand, they're the plain model's when all but the forename or surname is lost" {
   carver = each(hand.all)
-  kept = each(forename, forename + 1)
+  kept = each(forename_at, surname_at)
   text = Epitaph { ..mary, forename: "JAMES", surname: "JUDD" }
-  lost = List.filled_by(rest + 3, index => index).filter(index => index != kept)
+  lost = List.filled_by(closing_at + 3, index => index).filter(index => index != kept)
   expect_as_recorder_finds(without(lost, text, carver), companions(carver))
 }
 
@@ -231,7 +193,7 @@ test "a habit counts even if just one part of one stone shows it" {
   texts[each(0..4)] = each(telling)
   others = texts[..3].map(text => cut(text, carver))
 
-  expect_as_recorder_finds(without([each(forename, forename + 1)], texts[3], carver), others)
+  expect_as_recorder_finds(without([each(forename_at, surname_at)], texts[3], carver), others)
 }
 
 test "they're the plain model's when only smooth stone is left of a name" {
@@ -242,9 +204,9 @@ test "they're the plain model's when only smooth stone is left of a name" {
     surname: each("HALL", "JUDD"),
   }
 
-  var worn = without([town, rest, rest + 1, rest + 2], text, carver)
-  erase(edit worn, forename + 1)
-  samples.erase_strokes(edit worn, forename)
+  var worn = without([town_at, closing_at, closing_at + 1, closing_at + 2], text, carver)
+  erase(edit worn, surname_at)
+  samples.erase_strokes(edit worn, forename_at)
   expect_as_recorder_finds(worn, [ann, mary, ann].map(other => cut(other, carver)))
 }
 

@@ -84,5 +84,11 @@ pub fn matches(columns: [Column], traces: [Trace]) -> Bool {
   true
 }
 
+pub fn numbers_that_fit(least: Int, greatest: Int, traces: [Trace]) -> List<Int> {
+  List
+    .filled_by(greatest - least + 1, i => least + i)
+    .filter(number => fits(letters.of_text("{number}"), traces))
+}
+
 // The traces of a column that hasn't worn at all.
 pub fn fresh(column: Column) -> Trace { [:sound(column[0]), :sound(column[1]), :sound(column[2])] }

@@ -1,9 +1,10 @@
 // The transcript and the review, as they're shown and printed.
 import extra/tui { Run }
 import ./credit { Verdict }
-import ./evidence { Basis, Objection }
+import ./evidence { Basis }
 import ./exercise { Exercise }
 import ./letters { Sign }
+import ./objections { Objection }
 import ./prose { Paragraph, blank, heading, plain }
 import ./review { Finding, Review }
 import ./sheet { Sheet }

@@ -1,9 +1,11 @@
 // Sets a finished sheet against the evidence.
+import ./clashes { Proposal }
 import ./credit { Verdict }
-import ./evidence { Basis, Evidence, Objection, Proposal }
+import ./evidence { Basis, Evidence }
 import ./fillings
 import ./letters { Letter, Sign, carved }
 import ./marks { Misfit, Trace, could_become }
+import ./objections { Objection }
 import ./partial
 import ./sheet { Gap, Sheet }
 import ./stone { Stone }
@@ -99,7 +101,13 @@ fn examine(gap: Gap, notes: Sheet, found: Evidence) -> Finding {
     :sense(:matches_nothing)
   } else if verdict is :unsupported {
     :sense(
-      found.objection(gap.word.part, position, letters.before_dots(gap.answer.reading), notes.worn)
+      objections.to_reading(
+        letters.before_dots(gap.answer.reading),
+        gap.word.part,
+        position,
+        found,
+        notes.worn,
+      )
     )
   } else {
     none
@@ -144,5 +152,5 @@ fn clashes_among(findings: [Finding], notes: Sheet, found: Evidence) -> List<Lis
     proposals.push(Proposal { part: gap.word.part, position, reading, matches })
   }
 
-  found.clashes(proposals).map(clash => clash.map(proposal => proposal.reading))
+  clashes.among(proposals, found).map(clash => clash.map(proposal => proposal.reading))
 }

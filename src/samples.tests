@@ -38,6 +38,15 @@ pub const mary = Epitaph {
   closing: "REST IN PEACE",
 }
 
+// The indexes of some words on Mary's stone, and on any other whose phrases are as long.
+pub const forename_at = 3
+pub const surname_at = 4
+pub const town_at = 7
+pub const born_at = 9
+pub const died_at = 11
+pub const age_at = 13
+pub const closing_at = 14
+
 // This shares no phrase with Mary's stone, and shows no more than hers does.
 pub const ann = Epitaph {
   ..mary,
@@ -89,6 +98,13 @@ pub fn erase_strokes(edit face: Stone, index: Size) {
       if spot != :sound(:uncut) { face.wear(word.start + x, word.line * 3 + band) }
     }
   }
+}
+
+// The stone with nothing left of the words that have these indexes.
+pub fn without(indexes: [Int], text: Epitaph = mary, carver: Hand = plain_hand) -> Stone {
+  var face = cut(text, carver)
+  for index in indexes { erase(edit face, index) }
+  face
 }
 
 // Mary's stone, without the AR of her name, the town, or her age.
