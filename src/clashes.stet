@@ -1,21 +1,21 @@
 // Finds readings that are each supported, but can't all be right together.
-import ./evidence { Evidence }
+import ./evidence { Account, Evidence }
 import ./handbook { Part }
 import ./letters { Letter, Sign }
 
 // A reading of the word at this position in a part, and the supported readings that it matches.
 pub data Proposal { part: Part, position: Size, reading: List<Sign>, matches: List<List<Letter>> }
 
-// Whether one carver could have cut a match of each of these, on one stone. A part with none of
-// them is against no hand, even if it's a lost name that has no account.
+// Whether one carver could have cut a match of each of these, on one stone.
 fn can_all_be_right(proposals: [Proposal], found: Evidence) -> Bool {
-  found.by_hand.any(accounts => Part.all.all(part => {
-    in_part = proposals.filter(proposal => proposal.part == part)
-    in_part.is_empty()
-      or accounts[part].any(
-        account => in_part.all(word => word.matches.has(account[word.position]))
-      )
+  by_part = proposals.group_by(proposal => proposal.part)
+  found.carvers.any(carver => by_part.all((part, in_part) => {
+    carver.accounts[part].any(account => agrees(account, in_part))
   }))
+}
+
+fn agrees(account: Account, proposals: [Proposal]) -> Bool {
+  proposals.all(proposal => proposal.matches.has(account[proposal.position]))
 }
 
 // Separate sets of these that can't all be right. Each set could be, without any one of its own.

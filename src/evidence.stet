@@ -9,12 +9,15 @@ import ./workshop { Workshop }
 // The words of one part of the inscription, as they might have been cut.
 pub type Account = List<List<Letter>>
 
-// For each part, every account that one carver could have cut.
+// For each part, every account in one hand that fits the marks, the handbook and the workshop.
 type Accounts = Map<Part, List<Account>>
 
-// For each of the workshop's hands, the accounts that fit the marks, the handbook and the workshop
-// together. Only a lost name can have none.
-pub data Evidence { workshop: Workshop, by_hand: List<Accounts> }
+// Someone who could have cut the worn stone.
+pub data Carver { hand: Hand, accounts: Accounts }
+
+// `workshop` is what the other stones show by themselves. `carvers` has those of its hands that the
+// worn stone doesn't rule out.
+pub data Evidence { workshop: Workshop, carvers: List<Carver> }
 
 // No gap for an age is wide enough for three digits.
 pub const greatest_age = 99
@@ -26,7 +29,7 @@ pub spec fn fits_spaces(account: [[Letter]], spaces: [stone.Word], worn: Stone) 
 }
 
 pub spec fn Evidence.fits(self, worn: Stone) -> Bool {
-  every accounts in @by_hand { all_fit(accounts, worn) }
+  every carver in @carvers { all_fit(carver.accounts, worn) }
 }
 
 spec fn all_fit(accounts: Accounts, worn: Stone) -> Bool {
@@ -35,40 +38,49 @@ spec fn all_fit(accounts: Accounts, worn: Stone) -> Bool {
   }
 }
 
+// The evidence that a review goes by. A lost name needn't be the handbook's, so it shows no habit.
 pub fn weigh(worn: Stone, companions: [Stone]) -> Evidence {
   claim result.fits(worn)
 
-  var known = workshop.study(companions)
-
-  // The worn stone shows habits too: a hand is ruled out if it can't account for some part of it.
-  // A lost name needn't be the handbook's, so any hand could have cut it.
-  known.hands = known.hands.filter(carver => Part.all.all(part => {
-    is_lost(part, worn, known) or not accounts_in_hand(carver, part, worn, known).is_empty()
-  }))
-
-  by_hand = known.hands.map(carver => accounts_of(carver, worn, known))
-  Evidence { workshop: known, by_hand }
+  known = workshop.study(companions)
+  showing_habits = Part.all.filter(part => not known.has_lost_name(part, worn))
+  weigh_with_habits_from(showing_habits, worn, known)
 }
 
-fn is_lost(part: Part, worn: Stone, known: Workshop) -> Bool {
-  worn.words_of(part).any(word => known.is_lost_name(part, worn.traces(word)))
+// These parts of the worn stone are taken to be in the handbook's words, so a hand is ruled out if
+// it has no account of one of them.
+pub fn weigh_with_habits_from(parts: [Part], worn: Stone, take known: Workshop) -> Evidence {
+  claim result.fits(worn)
+
+  carvers = known.hands.filter_map(hand => carver_with(hand, parts, worn, known))
+  Evidence { workshop: known, carvers }
 }
 
-fn accounts_of(carver: Hand, worn: Stone, known: Workshop) -> Accounts {
-  claim all_fit(result, worn)
+// It's none if the hand is ruled out.
+fn carver_with(hand: Hand, showing_habits: [Part], worn: Stone, known: Workshop) -> Carver? {
+  claim if result is some(carver) { all_fit(carver.accounts, worn) }
 
-  Map.of(Part.all, part => (part, accounts_in_hand(carver, part, worn, known)))
+  var accounts: Accounts = Map()
+  for part in Part.all {
+    of_part = accounts_in_hand(hand, part, worn, known)
+    if of_part.is_empty() and showing_habits.has(part) { return none }
+    accounts[part] = of_part
+  }
+
+  Carver { hand, accounts }
 }
+
+pub fn Evidence.hands(self) -> List<Hand> { @carvers.map(carver => carver.hand) }
 
 fn distinct<T: Key + Copy>(items: [T]) -> List<T> { Set.of(items).keys() }
 
-fn accounts_in_hand(carver: Hand, part: Part, worn: Stone, known: Workshop) -> List<Account> {
+fn accounts_in_hand(hand: Hand, part: Part, worn: Stone, known: Workshop) -> List<Account> {
   claim every account in result { fits_spaces(account, worn.words_of(part), worn) }
 
   phrases = if part == :dates { likely_dates(worn, known) } else { copy handbook.stock(part) }
   spaces = worn.words_of(part)
   phrases
-    .map(phrase => carver.spell(phrase))
+    .map(phrase => hand.spell(phrase))
     .filter(words => if known.shared.get(part) is some(shared) { words == shared } else { true })
     .map(words => words.map(word => letters.of_text(word)))
     .filter(account => fits_all(account, spaces, worn))
@@ -103,14 +115,15 @@ fn likely_dates(worn: Stone, known: Workshop) -> List<Text> {
 pub fn Evidence.readings(self, part: Part, position: Size) -> List<List<Letter>> {
   // The credit depends on how many there are, so none may be missed or counted twice.
   claim every reading: List<Letter> {
-    result.has(reading) == any accounts in @by_hand {
-      any account in accounts[part] { account[position] == reading }
+    result.has(reading) == any carver in @carvers {
+      any account in carver.accounts[part] { account[position] == reading }
     }
   }
 
   claim result.all_distinct(reading => reading)
 
-  distinct(@by_hand.flat_map(accounts => accounts[part].map(account => account[position]))).sorted()
+  distinct(@carvers.flat_map(carver => carver.accounts[part].map(account => account[position])))
+    .sorted()
 }
 
 // What narrows a word's readings, besides the marks.

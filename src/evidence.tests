@@ -36,7 +36,7 @@ test "a habit that no stone shows either way allows both spellings" {
 
 test "a habit that only the worn stone shows still counts" {
   face = cut(Epitaph { ..mary, forename: "THOMAS" }, Hand { habits: [:short_names] })
-  expect weigh(face, companions()).workshop.hands == [Hand { habits: [:short_names] }]
+  expect weigh(face, companions()).hands() == [Hand { habits: [:short_names] }]
 }
 
 test "the rest of a phrase narrows its lost word" {

@@ -7,6 +7,7 @@ import ./hand
 import ./handbook { Life, Part, working_years }
 import ./stone { Stone }
 import ./weather { Wear }
+import ./workshop
 
 pub const companion_count = 3
 
@@ -59,12 +60,10 @@ fn wear_instructively(fresh: Stone, wear: Wear, companions: [Stone], edit rng: R
   weather.weathered(fresh, wear, edit rng)
 }
 
+// Here every part shows habits, even a lost name, though a review learns none from one. This only
+// picks among tries at weathering, and another rule would change the stone that some numbers give.
 fn has_close_call(worn: Stone, companions: [Stone]) -> Bool {
-  var found = evidence.weigh(worn, companions)
-
-  // Unlike the review, this takes even a lost name to be the handbook's. Changing that would change
-  // which stone some numbers give.
-  found.by_hand.retain(accounts => accounts.all((_, of_part) => not of_part.is_empty()))
+  found = evidence.weigh_with_habits_from(Part.all, worn, workshop.study(companions))
   for part in Part.all {
     for position in 0..worn.words_of(part).size {
       if 1 < found.readings(part, position).size <= credit.most_worth_naming { return true }

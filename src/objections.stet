@@ -32,7 +32,7 @@ pub fn to_reading(
     to_figure(word, position, worn)
   } else if not is_stock_word(word, part, hand.all) {
     :not_in_handbook
-  } else if not is_stock_word(word, part, found.workshop.hands) {
+  } else if not is_stock_word(word, part, found.hands()) {
     :against_habits
   } else if found.workshop.shared.has(part) {
     :against_companions

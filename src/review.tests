@@ -318,7 +318,7 @@ fn could_be_cut(findings: [Finding], worn: Stone, text: Epitaph, others: [Stone]
     mended.spare(finding.gap.word, stone.carve(wording))
   }
 
-  not evidence.weigh(mended, others).workshop.hands.is_empty()
+  not evidence.weigh(mended, others).carvers.is_empty()
 }
 
 test "a clash is named whenever there is one, and with no reading that it doesn't need" {

@@ -27,6 +27,10 @@ pub fn Workshop.is_lost_name(self, part: Part, traces: [marks.Trace]) -> Bool {
   part == :forename or (part == :surname and not @shared.has(part))
 }
 
+pub fn Workshop.has_lost_name(self, part: Part, worn: Stone) -> Bool {
+  worn.words_of(part).any(word => @is_lost_name(part, worn.traces(word)))
+}
+
 fn read_part(companion: Stone, part: Part) -> List<Text> {
   companion.words_of(part).map(word => companion.read(word) else panic("a companion is illegible"))
 }
