@@ -105,35 +105,49 @@ spec fn has_rival(reading: [Sign], traces: [Trace], supported: [List<Letter>]) -
   if reading.has(dot) { not matches_all(reading, traces, supported) } else { supported.size > 1 }
 }
 
+// `matches` has the supported readings that the answer matches. A whole one can match only itself.
+pub data Judgement { verdict: Verdict, matches: List<List<Letter>> }
+
 // `supported` lists each reading that the evidence supports, once.
 pub fn judge(
   answer: Answer,
   traces: [Trace],
   supported: [List<Letter>],
   is_lost_name: Bool,
-) -> Verdict {
+) -> Judgement {
   // A reading earns something just when it fits and is supported, and an open gap always does.
-  claim (result.credit > 0)
+  claim (result.verdict.credit > 0)
     == (answer.reading.is_empty()
       or (has_filling(answer.reading, traces) and matches_any(answer.reading, traces, supported)))
 
-  claim result.credit == due(answer, traces, supported, is_lost_name)
+  claim result.verdict.credit == due(answer, traces, supported, is_lost_name)
 
   // Nobody is told that it was sound to rule out a reading that was as good as their own.
   claim if not answer.reading.is_empty()
       and not answer.is_doubtful
       and has_rival(answer.reading, traces, supported) {
-    result.outran_evidence and result.credit < full_credit
+    result.verdict.outran_evidence and result.verdict.credit < full_credit
   }
 
   // Every guess is marked as outrunning the evidence, and nothing else is.
-  claim result.outran_evidence
+  claim result.verdict.outran_evidence
     == (not answer.reading.is_empty()
       and (not matches_any(answer.reading, traces, supported)
         or is_lost_name
         or (has_rival(answer.reading, traces, supported)
           and (not answer.is_doubtful or supported.size > 3))))
 
+  matches = supported.filter(word => fillings.fills(word, answer.reading, traces))
+  Judgement { verdict: verdict_on(answer, traces, supported, matches, is_lost_name), matches }
+}
+
+fn verdict_on(
+  answer: Answer,
+  traces: [Trace],
+  supported: [List<Letter>],
+  matches: [List<Letter>],
+  is_lost_name: Bool,
+) -> Verdict {
   choice: Choice = if is_lost_name or supported.size > most_worth_naming {
     :many
   } else if supported.size > 1 {
@@ -147,11 +161,16 @@ pub fn judge(
     return if is_lost_name { :rightly_left } else { open_verdict(choice, traces, supported) }
   }
 
-  if not fillings.fits(reading, traces) { return :misfit }
-  if not supported.any(word => fillings.fills(word, reading, traces)) { return :unsupported }
+  if matches.is_empty() {
+    return if fillings.fits(reading, traces) { :unsupported } else { :misfit }
+  }
+
   if reading.has(dot) and not is_lost_name {
-    partial_verdict(partial.coverage(reading, traces, supported), choice, answer.is_doubtful)
-      else open_verdict(choice, traces, supported)
+    partial_verdict(
+      partial.coverage(reading, traces, supported, matches),
+      choice,
+      answer.is_doubtful,
+    ) else open_verdict(choice, traces, supported)
   } else {
     verdict_for(choice, if answer.is_doubtful { :queried } else { :stated })
   }
@@ -173,8 +192,8 @@ pub proof fn equal_support_earns_equal_credit(
   require not b.reading.is_empty() and not b.reading.has(dot)
   require matches_any(a.reading, traces, supported) == matches_any(b.reading, traces, supported)
   require a.is_doubtful == b.is_doubtful
-  claim judge(a, traces, supported, is_lost_name).credit
-    == judge(b, traces, supported, is_lost_name).credit
+  claim judge(a, traces, supported, is_lost_name).verdict.credit
+    == judge(b, traces, supported, is_lost_name).verdict.credit
 }
 
 // Guessing doesn't pay.
@@ -184,11 +203,11 @@ pub proof fn a_guess_earns_less_than_an_open_gap(
   supported: [List<Letter>],
   is_lost_name: Bool,
 ) {
-  claim if judge(guess, traces, supported, is_lost_name) returns verdict
+  claim if judge(guess, traces, supported, is_lost_name) returns guessed
       and judge(Answer {}, traces, supported, is_lost_name) returns open {
-    if verdict.outran_evidence
+    if guessed.verdict.outran_evidence
         or not (guess.reading.is_empty() or matches_any(guess.reading, traces, supported)) {
-      verdict.credit < open.credit
+      guessed.verdict.credit < open.verdict.credit
     }
   }
 }

@@ -67,10 +67,16 @@ pub type Coverage =
   | vague   // It matches them all, but has a dot where they agree.
   | narrow  // It leaves one out.
 
-pub fn coverage(reading: [Sign], traces: [Trace], supported: [List<Letter>]) -> Coverage {
+pub fn coverage(
+  reading: [Sign],
+  traces: [Trace],
+  supported: [List<Letter>],
+  matches: [List<Letter>],
+) -> Coverage {
+  proved require matches == supported.filter(word => is_filling(word, reading, traces))
   claim (result == :exact) == is_exact(reading, traces, supported)
   claim (result == :narrow) == not matches_all(reading, traces, supported)
 
-  if not supported.all(word => fillings.fills(word, reading, traces)) { return :narrow }
+  if matches.size < supported.size { return :narrow }
   if exact(traces, supported) is some(found) and found == reading { :exact } else { :vague }
 }

@@ -1,8 +1,7 @@
 // Sets a finished sheet against the evidence.
 import ./clashes { Proposal }
-import ./credit { Verdict }
+import ./credit { Judgement, Verdict }
 import ./evidence { Basis, Evidence }
-import ./fillings
 import ./letters { Letter, Sign, carved }
 import ./marks { Misfit, Trace, could_become }
 import ./objections { Objection }
@@ -16,9 +15,13 @@ pub type Fault = marks(Misfit) | sense(Objection)
 
 pub data Finding {
   gap: Gap,
+  // The word's place among the words of its part.
+  position: Size,
   // The word as it's written in the transcript.
   written: Text,
   supported: List<List<Letter>>,
+  // Those of them that the answer matches.
+  matches: List<List<Letter>>,
   is_lost_name: Bool,
   basis: Basis,
   verdict: Verdict,
@@ -47,7 +50,12 @@ pub fn Review.of(notes: Sheet, companions: [Stone]) -> Review {
       and finding.is_lost_name == evidence.weigh(notes.worn, companions).workshop
         .is_lost_name(gap.word.part, notes.traces(gap))
       and finding.verdict
-        == credit.judge(gap.answer, notes.traces(gap), finding.supported, finding.is_lost_name)
+        == credit.judge(
+          gap.answer,
+          notes.traces(gap),
+          finding.supported,
+          finding.is_lost_name,
+        ).verdict
       and finding.written == transcript.of_word(gap.answer, notes.traces(gap))
   }
 
@@ -68,7 +76,7 @@ pub fn Review.of(notes: Sheet, companions: [Stone]) -> Review {
 
   found = evidence.weigh(notes.worn, companions)
   findings = notes.gaps.map(gap => examine(gap, notes, found))
-  Review { findings, clashes: clashes_among(findings, notes, found) }
+  Review { findings, clashes: clashes_among(findings, found) }
 }
 
 pub fn Review.credit(self) -> Int { @findings.sum(finding => finding.verdict.credit) }
@@ -94,7 +102,8 @@ fn examine(gap: Gap, notes: Sheet, found: Evidence) -> Finding {
   position = position_of(gap.index, notes.worn)
   supported = found.readings(gap.word.part, position)
   is_lost_name = found.workshop.is_lost_name(gap.word.part, notes.traces(gap))
-  verdict = credit.judge(gap.answer, notes.traces(gap), supported, is_lost_name)
+  Judgement { verdict, matches } =
+    credit.judge(gap.answer, notes.traces(gap), supported, is_lost_name)
   fault: Fault? = if notes.misfit(gap) is some(misfit) {
     :marks(misfit)
   } else if verdict is :unsupported and gap.answer.reading.has(letters.dot) {
@@ -115,13 +124,15 @@ fn examine(gap: Gap, notes: Sheet, found: Evidence) -> Finding {
 
   Finding {
     gap,
+    position,
     written: transcript.of_word(gap.answer, notes.traces(gap)),
     supported,
+    matches,
     is_lost_name,
     basis: found.basis(gap.word.part, position),
     verdict,
     fault,
-    excluded: excluded_by(gap.answer.reading, notes.traces(gap), supported),
+    excluded: excluded_by(gap.answer.reading, supported, matches),
     suggested: if is_lost_name {
       none
     } else {
@@ -130,10 +141,13 @@ fn examine(gap: Gap, notes: Sheet, found: Evidence) -> Finding {
   }
 }
 
-fn excluded_by(reading: [Sign], traces: [Trace], supported: [List<Letter>]) -> List<Letter>? {
-  if not reading.has(letters.dot) { return none }
-  if not supported.any(word => fillings.fills(word, reading, traces)) { return none }
-  supported.first_where(word => not fillings.fills(word, reading, traces))
+fn excluded_by(
+  reading: [Sign],
+  supported: [List<Letter>],
+  matches: [List<Letter>],
+) -> List<Letter>? {
+  if not reading.has(letters.dot) or matches.is_empty() { return none }
+  supported.first_where(word => not matches.has(word))
 }
 
 fn suggestion(given: [Sign], traces: [Trace], supported: [List<Letter>]) -> Text? {
@@ -141,16 +155,13 @@ fn suggestion(given: [Sign], traces: [Trace], supported: [List<Letter>]) -> Text
   if reading == given { none } else { transcript.of_word(Answer { reading }, traces) }
 }
 
-fn clashes_among(findings: [Finding], notes: Sheet, found: Evidence) -> List<List<List<Sign>>> {
-  var proposals = List<Proposal>()
-  for finding in findings {
-    gap = finding.gap
-    reading = gap.answer.reading
-    matches = finding.supported.filter(word => fillings.fills(word, reading, notes.traces(gap)))
-    if matches.is_empty() { continue }
-    position = position_of(gap.index, notes.worn)
-    proposals.push(Proposal { part: gap.word.part, position, reading, matches })
-  }
+fn clashes_among(findings: [Finding], found: Evidence) -> List<List<List<Sign>>> {
+  proposals = findings.filter(finding => not finding.matches.is_empty()).map(finding => Proposal {
+    part: finding.gap.word.part,
+    position: finding.position,
+    reading: finding.gap.answer.reading,
+    matches: finding.matches,
+  })
 
   clashes.among(proposals, found).map(clash => clash.map(proposal => proposal.reading))
 }
