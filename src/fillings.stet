@@ -66,7 +66,7 @@ pub fn fills(word: [Letter], reading: [Sign], traces: [Trace]) -> Bool {
 pub fn fits(reading: [Sign], traces: [Trace]) -> Bool {
   claim result == has_filling(reading, traces)
 
-  if not reading.has(dot) { return marks.fits(letters.before_dots(reading), traces) }
+  if letters.whole_word(reading) is some(word) { return marks.fits(word, traces) }
   settled = settling.settled_letters(traces)
   proof fillings_span_the_gap(reading, traces, settled)
   ends(reading, 0, traces, settled).has(traces.size)

@@ -124,7 +124,7 @@ pub fn width(word: [Letter]) -> Int {
 // The least room that a reading can take. No letter is narrower than I.
 pub fn least_width(reading: [Sign]) -> Int { width(reading.map(sign => Letter.of(sign) else 'I')) }
 
-// The letters before the first dot, which are all of a whole reading.
+// The letters before the first dot, or all of them if there's none.
 pub fn before_dots(reading: [Sign]) -> List<Letter> {
   claim result.size <= reading.size and every at in 0..result.size { result[at] == reading[at] }
   claim result.size == reading.size or reading[result.size] == dot
@@ -132,6 +132,11 @@ pub fn before_dots(reading: [Sign]) -> List<Letter> {
   var word = List<Letter>()
   for sign in reading { word.push(Letter.of(sign) else break) }
   word
+}
+
+// The letters of a whole reading. It's none for a partial one.
+pub fn whole_word(reading: [Sign]) -> List<Letter>? {
+  if reading.has(dot) { none } else { before_dots(reading) }
 }
 
 // The letter that a key stands for, in either case.

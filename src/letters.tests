@@ -39,3 +39,8 @@ test "a dot takes at least the room of the narrowest letter" {
   expect least_width([dot]) == alphabet.map(letter => width([letter])).min()
   expect least_width(['M', dot, 'Y']) == 12
 }
+
+test "only a reading with no dot is a whole word" {
+  expect whole_word(['M', 'Y']) == of_text("MY")
+  expect whole_word(['M', dot, 'Y']) is none
+}

@@ -2,7 +2,7 @@
 import ./evidence { Evidence }
 import ./hand { Hand }
 import ./handbook { Part }
-import ./letters { Letter }
+import ./letters { Sign }
 import ./marks
 import ./stone { Stone }
 
@@ -21,13 +21,14 @@ pub type Objection =
   | against_working_years
 
 pub fn to_reading(
-  reading: [Letter],
+  reading: [Sign],
   part: Part,
   position: Size,
   found: Evidence,
   worn: Stone,
 ) -> Objection {
-  word = letters.to_text(reading)
+  if reading.has(letters.dot) { return :matches_nothing }
+  word = letters.signs_to_text(reading)
   if handbook.is_figure(part, position) {
     to_figure(word, position, worn)
   } else if not is_stock_word(word, part, hand.all) {

@@ -99,45 +99,38 @@ fn examine(gap: Gap, notes: Sheet, found: Evidence) -> Finding {
   claim result.verdict.credit
     == credit.due(gap.answer, notes.traces(gap), result.supported, result.is_lost_name)
 
+  traces = notes.traces(gap)
   position = position_of(gap.index, notes.worn)
   supported = found.readings(gap.word.part, position)
-  is_lost_name = found.workshop.is_lost_name(gap.word.part, notes.traces(gap))
-  Judgement { verdict, matches } =
-    credit.judge(gap.answer, notes.traces(gap), supported, is_lost_name)
-  fault: Fault? = if notes.misfit(gap) is some(misfit) {
-    :marks(misfit)
-  } else if verdict is :unsupported and gap.answer.reading.has(letters.dot) {
-    :sense(:matches_nothing)
-  } else if verdict is :unsupported {
-    :sense(
-      objections.to_reading(
-        letters.before_dots(gap.answer.reading),
-        gap.word.part,
-        position,
-        found,
-        notes.worn,
-      )
-    )
-  } else {
-    none
-  }
-
+  is_lost_name = found.workshop.is_lost_name(gap.word.part, traces)
+  Judgement { verdict, matches } = credit.judge(gap.answer, traces, supported, is_lost_name)
   Finding {
     gap,
     position,
-    written: transcript.of_word(gap.answer, notes.traces(gap)),
+    written: transcript.of_word(gap.answer, traces),
     supported,
     matches,
     is_lost_name,
     basis: found.basis(gap.word.part, position),
     verdict,
-    fault,
+    fault: fault_behind(verdict, gap, position, notes, found),
     excluded: excluded_by(gap.answer.reading, supported, matches),
-    suggested: if is_lost_name {
-      none
-    } else {
-      suggestion(gap.answer.reading, notes.traces(gap), supported)
-    },
+    suggested: if is_lost_name { none } else { suggestion(gap.answer.reading, traces, supported) },
+  }
+}
+
+fn fault_behind(
+  verdict: Verdict,
+  gap: Gap,
+  position: Size,
+  notes: Sheet,
+  found: Evidence,
+) -> Fault? {
+  match verdict {
+    :misfit => :marks(notes.misfit(gap) else panic("a misfit has no reason"))
+    :unsupported =>
+      :sense(objections.to_reading(gap.answer.reading, gap.word.part, position, found, notes.worn))
+    else => none
   }
 }
 
