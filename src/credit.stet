@@ -2,7 +2,7 @@
 import ./fillings { has_filling }
 import ./letters { Letter, Sign, dot }
 import ./marks { Trace }
-import ./partial { Coverage, can_restore_part, is_exact, matches_all, matches_any }
+import ./partial { can_restore_part, is_exact, matches_all, matches_any }
 import ./transcript { Answer }
 
 pub const full_credit = 4
@@ -23,10 +23,13 @@ pub table Verdict     | credit: Int | outran_evidence: Bool {
   rightly_left        | 4           | false
   queried_guess       | 2           | true
   stated_guess        | 1           | true
-  // It supports several, and dots can say where they differ.
+  // It supports several, and the reading has dots just where they differ.
   rightly_dotted      | 4           | false
   dotted_and_queried  | 3           | false
+  // Dots could have restored more. The reading has a dot where they agree, or there are many and
+  // the gap was left open.
   understated         | 3           | false
+  // It supports a few, and a partial reading leaves one out.
   narrowed_with_query | 3           | false
   narrowed            | 2           | true
   // It doesn't support this one.
@@ -34,12 +37,12 @@ pub table Verdict     | credit: Int | outran_evidence: Bool {
   misfit              | 0           | true
 }
 
-// How many readings the evidence supports. A lost name could be any of many, whatever the handbook
-// has.
+// How many readings the evidence supports.
 pub type Choice = one | few | many
 
 pub type Stance = stated | queried | left_open
 
+// For a whole reading that's supported, or an open gap. `open_verdict` has the one exception.
 pub table verdict_for(choice: Choice, stance: Stance) -> Verdict {
   :one  | :stated    => :restored
   :one  | :queried   => :needlessly_queried
@@ -52,16 +55,17 @@ pub table verdict_for(choice: Choice, stance: Stance) -> Verdict {
   :many | :left_open => :rightly_left
 }
 
-// It's none if the reading is judged as an open gap would be.
-pub table partial_verdict(coverage: Coverage, choice: Choice, is_doubtful: Bool) -> Verdict? {
-  :exact  | _     | false => :rightly_dotted
-  :exact  | _     | true  => :dotted_and_queried
-  :vague  | :few  | _     => :understated
-  :vague  | _     | _     => none
-  :narrow | :many | false => :stated_guess
-  :narrow | :many | true  => :queried_guess
-  :narrow | _     | false => :narrowed
-  :narrow | _     | true  => :narrowed_with_query
+// For a partial reading that matches all of the supported ones, with dots only where they differ.
+pub fn exact_verdict(is_doubtful: Bool) -> Verdict {
+  if is_doubtful { :dotted_and_queried } else { :rightly_dotted }
+}
+
+// For a partial reading that matches only some.
+pub table narrow_verdict(choice: Choice, is_doubtful: Bool) -> Verdict {
+  :many | false => :stated_guess
+  :many | true  => :queried_guess
+  _     | false => :narrowed
+  _     | true  => :narrowed_with_query
 }
 
 // The README's tables of credit. All that they ask of a whole reading is whether it's supported.
@@ -122,13 +126,6 @@ pub fn judge(
 
   claim result.verdict.credit == due(answer, traces, supported, is_lost_name)
 
-  // Nobody is told that it was sound to rule out a reading that was as good as their own.
-  claim if not answer.reading.is_empty()
-      and not answer.is_doubtful
-      and has_rival(answer.reading, traces, supported) {
-    result.verdict.outran_evidence and result.verdict.credit < full_credit
-  }
-
   // Every guess is marked as outrunning the evidence, and nothing else is.
   claim result.verdict.outran_evidence
     == (not answer.reading.is_empty()
@@ -148,37 +145,43 @@ fn verdict_on(
   matches: [List<Letter>],
   is_lost_name: Bool,
 ) -> Verdict {
-  choice: Choice = if is_lost_name or supported.size > most_worth_naming {
-    :many
-  } else if supported.size > 1 {
-    :few
-  } else {
-    :one
-  }
-
   reading = answer.reading
-  if reading.is_empty() {
-    return if is_lost_name { :rightly_left } else { open_verdict(choice, traces, supported) }
-  }
-
-  if matches.is_empty() {
+  stance = stance_of(answer)
+  if stance != :left_open and matches.is_empty() {
     return if fillings.fits(reading, traces) { :unsupported } else { :misfit }
   }
 
-  if reading.has(dot) and not is_lost_name {
-    partial_verdict(
-      partial.coverage(reading, traces, supported, matches),
-      choice,
-      answer.is_doubtful,
-    ) else open_verdict(choice, traces, supported)
-  } else {
-    verdict_for(choice, if answer.is_doubtful { :queried } else { :stated })
+  // A lost name could be any of many, whatever the handbook has, so dots restore none of it.
+  if is_lost_name { return verdict_for(:many, stance) }
+
+  choice = choice_among(supported.size)
+  if stance == :left_open { return open_verdict(choice, traces, supported) }
+  if not reading.has(dot) { return verdict_for(choice, stance) }
+  match partial.coverage(reading, traces, supported, matches) {
+    :exact => exact_verdict(answer.is_doubtful)
+    :vague => vague_verdict(choice, traces, supported)
+    :narrow => narrow_verdict(choice, answer.is_doubtful)
   }
+}
+
+fn stance_of(answer: Answer) -> Stance {
+  if answer.reading.is_empty() { return :left_open }
+  if answer.is_doubtful { :queried } else { :stated }
+}
+
+fn choice_among(count: Size) -> Choice {
+  if count > most_worth_naming { :many } else if count > 1 { :few } else { :one }
 }
 
 fn open_verdict(choice: Choice, traces: [Trace], supported: [List<Letter>]) -> Verdict {
   if choice == :many and partial.restoration(traces, supported) is not none { return :understated }
   verdict_for(choice, :left_open)
+}
+
+// A dot where the readings agree earns what an open gap does. Among a few, the learner is told to
+// restore more, where an open gap would be told to query one.
+fn vague_verdict(choice: Choice, traces: [Trace], supported: [List<Letter>]) -> Verdict {
+  if choice == :few { :understated } else { open_verdict(choice, traces, supported) }
 }
 
 pub proof fn equal_support_earns_equal_credit(

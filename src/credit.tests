@@ -28,6 +28,10 @@ test judged {
   1, "ALICE", false => :unsupported
   4, "YRAM", true   => :unsupported
   4, "ANN", true    => :misfit
+  1, "MA.Y", false  => :missed
+  2, "M...", false  => :narrowed
+  2, "M...", true   => :narrowed_with_query
+  4, "M...", false  => :stated_guess
 }
 
 test "whatever the evidence, just one way of answering earns full credit" {

@@ -1,6 +1,5 @@
 // The page that explains the exercise. It's the first thing that the learner sees.
 import ./credit { Choice, Stance, Verdict }
-import ./partial { Coverage }
 import ./prose { Paragraph, blank, heading, plain }
 
 pub fn page() -> List<Paragraph> { whole_readings() + dots() + lost_names() }
@@ -40,11 +39,20 @@ fn dots() -> List<Paragraph> {
     ),
     blank(),
     heading("If it matches                             state it        query it"),
-    partial_row("all, with dots only where they differ", :exact, :few),
-    partial_row("all, with a dot where they agree", :vague, :many),
-    partial_row("only some of two or three", :narrow, :few),
-    partial_row("only some of more", :narrow, :many),
-    plain("none                                    0               0", 2),
+    partial_row(
+      "all, with dots only where they differ",
+      is_doubtful => "{credit.exact_verdict(is_doubtful).credit}",
+    ),
+    partial_row("all, with a dot where they agree", _ => "as an open gap"),
+    partial_row(
+      "only some of two or three",
+      is_doubtful => "{credit.narrow_verdict(:few, is_doubtful).credit}",
+    ),
+    partial_row(
+      "only some of more",
+      is_doubtful => "{credit.narrow_verdict(:many, is_doubtful).credit}",
+    ),
+    partial_row("none", _ => "{Verdict.unsupported.credit}"),
     blank(),
     plain(
       "With more than three readings, an open gap earns only {Verdict.understated.credit} if a reading in the first row would put a letter in brackets, as [17..] does."
@@ -71,13 +79,7 @@ fn credit_row(title: Str, choice: Choice) -> Paragraph {
   plain(title.pad_end(29) + cells.join("").trim_end(), 2)
 }
 
-fn partial_row(title: Str, coverage: Coverage, choice: Choice) -> Paragraph {
-  cells = [false, true].map(
-    is_doubtful => match credit.partial_verdict(coverage, choice, is_doubtful) {
-      some(verdict) => "{verdict.credit}".pad_end(16)
-      none => "as an open gap".pad_end(16)
-    }
-  )
-
-  plain(title.pad_end(40) + cells.join("").trim_end(), 2)
+// `earned` says what the reading earns, given whether it's queried.
+fn partial_row(title: Str, earned: fn(Bool) -> Text) -> Paragraph {
+  plain(title.pad_end(40) + earned(false).pad_end(16) + earned(true), 2)
 }

@@ -251,6 +251,7 @@ test "on the smallest screen, the guide leads on to dots and lost names" {
   expect rest.contains("A full stop types a dot") and rest.contains("an open gap earns only 3")
   expect rest.contains("only where they differ 4 3")
     and rest.contains("two or three 2 3 only some of more 1 2")
+  expect rest.contains("where they agree as an open gap as an open gap")
   expect rest.contains("A forename with no surviving stroke is lost.")
   expect rest.contains("leaving a lost name open earns 4.")
     and rest.contains("1 stated and 2 queried.")
