@@ -1,5 +1,6 @@
 import ./exercise
 import ./hand
+import ./letters { Sign }
 import ./samples
 
 fn line_if_left_open(number: Int) -> Text {
@@ -45,20 +46,21 @@ test line_for {
 }
 
 // Indexes a name that's written as in a transcript.
-fn as_indexed(transcribed: Str) -> Text { capitalized(written(in_full(term_of(transcribed)))) }
+fn as_indexed(transcribed: Str) -> Text { capitalized(in_full(read_back(transcribed))) }
 
-fn term_of(transcribed: Str) -> Term {
-  var term = Term { signs: [], seen: [], is_doubtful: transcribed.ends_with("(?)") }, is_seen = true
+fn read_back(transcribed: Str) -> Recorded {
+  var name = Recorded { signs: [], seen: [], is_doubtful: transcribed.ends_with("(?)") }
+  var is_seen = true
   for byte in transcribed.upper_ascii().bytes {
     if Sign.of(byte) is some(sign) {
-      term.signs.push(sign)
-      term.seen.push(is_seen)
+      name.signs.push(sign)
+      name.seen.push(is_seen)
     } else {
       is_seen = byte == ']'
     }
   }
 
-  term
+  name
 }
 
 test as_indexed {
@@ -82,7 +84,7 @@ test "spelling a name in full never takes a letter out of brackets, or puts a se
     for cut in Set.of(hand.all.flat_map(carver => carver.spell(name))) {
       expect as_indexed(cut) == name[..1] + name[1..].lower_ascii()
       for at in 0..cut.size {
-        full = term_of(as_indexed("{cut[..at]}[{cut[at..at + 1]}]{cut[at + 1..]}"))
+        full = read_back(as_indexed("{cut[..at]}[{cut[at..at + 1]}]{cut[at + 1..]}"))
         var outside = ""
         for place, sign in full.signs {
           if full.seen[place] { outside.push(sign) }
@@ -122,7 +124,7 @@ const filing_order: List<List<Text>> = [
 ]
 
 // Whether the second of two stones is listed first. Each has a surname and a forename.
-fn are_swapped(people: [(Term?, Term?); 2]) -> Bool {
+fn are_swapped(people: [(Recorded?, Recorded?); 2]) -> Bool {
   entries = List.filled_by(2, number => {
     (surname, forename) = people[number]
     Entry { surname, forename, died: none, number, wear: :light }
@@ -132,10 +134,10 @@ fn are_swapped(people: [(Term?, Term?); 2]) -> Bool {
 }
 
 test "every pair of names is filed in order, by surname and then by forename" {
-  var ranked = List<(Int, Term?)>()
+  var ranked = List<(Int, Recorded?)>()
   for rank, row in filing_order {
     for name in row {
-      ranked.push((rank, if name == "" { none } else { in_full(term_of(name)) }))
+      ranked.push((rank, if name == "" { none } else { in_full(read_back(name)) }))
     }
   }
 

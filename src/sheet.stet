@@ -1,10 +1,10 @@
 // The learner's recording sheet: a worn stone, and what's been typed for each of its gaps.
-import ./fillings { has_filling }
+import ./fillings { has_filling, is_seen }
 import ./letters { Sign }
 import ./marks { Misfit, Trace }
 import ./settling
 import ./stone { Stone, Word }
-import ./transcript { Answer }
+import ./transcript { Answer, Recorded }
 
 // A word with a letter that the marks don't settle. `index` is its place among the stone's words.
 pub data Gap { index: Size, word: Word, answer: Answer = Answer {} }
@@ -75,13 +75,31 @@ pub fn Sheet.toggle_doubt(edit self) {
   @gaps[@selected].answer.is_doubtful = not @current().answer.is_doubtful
 }
 
+// A word that isn't a gap has an empty answer.
+fn Sheet.answer_for(self, word: Word) -> Answer {
+  @gaps.first_where(gap => gap.word == word)?.answer else Answer {}
+}
+
 // A line of text for each line of the stone.
 pub fn Sheet.transcript(self) -> List<Text> {
   var lines = List.filled(stone.line_count, List<Text>())
-  for index, word in @worn.words {
-    answer = @gaps.first_where(gap => gap.index == index)?.answer else Answer {}
-    lines[word.line].push(transcript.of_word(answer, @worn.traces(word)))
+  for word in @worn.words {
+    lines[word.line].push(transcript.of_word(@answer_for(word), @worn.traces(word)))
   }
 
   lines.map(words => words.join(" "))
+}
+
+// It's none if the transcript leaves the word open, as it does for a reading that doesn't fit.
+pub fn Sheet.recorded(self, word: Word) -> Recorded? {
+  // No word is recorded as a reading that its marks rule out, and no supposed letter is seen.
+  claim if result is some(found) and settling.legible_word(@worn.traces(word)) is none {
+    has_filling(found.signs, @worn.traces(word))
+      and found.seen.size == found.signs.size
+      and every at, seen in found.seen { seen == is_seen(found.signs, at, @worn.traces(word)) }
+  }
+
+  traces = @worn.traces(word)
+  if settling.legible_word(traces) is some(legible) { return Recorded.legible(legible) }
+  Recorded.of(@answer_for(word), traces)
 }

@@ -24,14 +24,7 @@ pub spec fn as_left_open(word: [Placed], traces: [Trace]) -> [u8] {
   if before.last() == ']' { before } else { before + "[---]" }
 }
 
-fn restored(reading: [Sign], traces: [Trace]) -> Text {
-  claim result.bytes == as_restored(reading, reading.size, traces)
-
-  bracketed(reading, fillings.seen_signs(reading, traces))
-}
-
-// `seen` says for each sign whether it's read from the stone rather than supposed.
-pub fn bracketed(reading: [Sign], seen: [Bool]) -> Text {
+fn bracketed(reading: [Sign], seen: [Bool]) -> Text {
   var text = ""
   for at, sign in reading {
     if seen[at] {
@@ -75,6 +68,29 @@ fn left_open(traces: [Trace]) -> Text {
 // What the learner has typed for one word. With no signs, the gap is left open.
 pub data Answer { reading: List<Sign> = [], is_doubtful: Bool = false }
 
+// A word as it's written down. `seen` says for each sign whether it's read from the stone rather
+// than supposed.
+pub data Recorded { signs: List<Sign>, seen: List<Bool>, is_doubtful: Bool = false }
+
+// It's none if the gap is left open, or the reading doesn't fit.
+pub fn Recorded.of(answer: Answer, traces: [Trace]) -> Recorded? {
+  if not fillings.fits(answer.reading, traces) { return none }
+  Recorded {
+    signs: answer.reading,
+    seen: fillings.seen_signs(answer.reading, traces),
+    is_doubtful: answer.is_doubtful,
+  }
+}
+
+pub fn Recorded.legible(word: [Letter]) -> Recorded {
+  Recorded { signs: word.map(letter => Sign(letter)), seen: List.filled(word.size, true) }
+}
+
+pub fn Recorded.text(self) -> Text {
+  text = bracketed(@signs, @seen)
+  if @is_doubtful { text + "(?)" } else { text }
+}
+
 pub fn of_word(answer: Answer, traces: [Trace]) -> Text {
   // A reading that fits is written in full, and a query doesn't move its brackets.
   claim if has_filling(answer.reading, traces) {
@@ -89,7 +105,6 @@ pub fn of_word(answer: Answer, traces: [Trace]) -> Text {
     if could_become(carved(cut), traces) { result.bytes == as_left_open(laid_out(cut), traces) }
   }
 
-  if not fillings.fits(answer.reading, traces) { return left_open(traces) }
-  text = restored(answer.reading, traces)
-  if answer.is_doubtful { text + "(?)" } else { text }
+  recorded = Recorded.of(answer, traces) else return left_open(traces)
+  recorded.text()
 }
