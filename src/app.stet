@@ -19,27 +19,29 @@ pub table Page | title: Str {
 // Something that the learner is being asked to confirm.
 pub type Question = quit | hand_in
 
+// What's kept of a sheet that was handed in, to be printed when the sitting ends.
+pub data Finished { report: Text, entry: Entry }
+
 pub type App {
   pub readonly exercise: Exercise,
   pub readonly sheet: Sheet,
   // It's none until the sheet is handed in.
   pub readonly review: Review? = none,
-  // The text of each review so far.
-  pub readonly reports: List<Text> = [],
-  // For the index, in the same order.
-  pub readonly entries: List<Entry> = [],
+  // In the order that they were handed in.
+  pub readonly finished: List<Finished> = [],
   pub readonly page: Page = :stone,
   // The one that's shown on the workshop's page.
   pub readonly companion: Size = 0,
   pub question: Question? = none,
 }
-  claim @entries.size == @reports.size
-  // An entry is added just when a sheet is handed in, and none is ever changed or lost.
+  // A sheet is added just when it's handed in, and none is ever changed or lost.
   claim every method {
     if (old @review) is none and @review is not none {
-      @entries == old @entries + [Entry.of(@sheet, @exercise.number, @exercise.wear)]
+      @finished.last() is some(added)
+        and @finished == old @finished + [added]
+        and added.entry == Entry.of(@sheet, @exercise.number, @exercise.wear)
     } else {
-      @entries == old @entries
+      @finished == old @finished
     }
   }
 
@@ -74,19 +76,18 @@ pub fn App.hand_in(edit self) {
   claim @review is not none
 
   done = Review.of(@sheet, @exercise.companions)
-  @reports.push(prose.to_text(report.of_review(done, @sheet, @exercise)))
-  @entries.push(Entry.of(@sheet, @exercise.number, @exercise.wear))
+  @finished.push(Finished {
+    report: prose.to_text(report.of_review(done, @sheet, @exercise)),
+    entry: Entry.of(@sheet, @exercise.number, @exercise.wear),
+  })
+
   @review = done
 }
 
 pub fn App.next_stone(edit self) {
   done = @review else panic("the sheet hasn't been handed in")
   wear = next_wear(@exercise.wear, done.credit(), done.possible_credit())
-  self = App {
-    ..App.new(exercise.invent(@exercise.number + 1, wear)),
-    reports: @reports,
-    entries: @entries,
-  }
+  self = App { ..App.new(exercise.invent(@exercise.number + 1, wear)), finished: @finished }
 }
 
 // Three quarters of the credit leads on to a stone that's more worn.

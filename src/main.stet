@@ -52,8 +52,8 @@ fn main() -> u8 {
   }
 
   // The screen is gone now, so this leaves the results where they can be read and copied.
-  for report in app.reports { Console.print(report) }
-  for line in name_index.lines(app.entries) { Console.print(line) }
+  for sheet in app.finished { Console.print(sheet.report) }
+  for line in name_index.lines(app.finished.map(sheet => sheet.entry)) { Console.print(line) }
 
   match ending {
     :quit => 0

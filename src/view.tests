@@ -195,7 +195,7 @@ test "Enter goes on from a reading that doesn't fit only once it's handed in" {
 test "good work leads on to a stone that's more worn, and the reviews are kept" {
   var player = Player.new()
   expect player.press("{careful}\ryn").contains("No. 2, moderate wear")
-  expect player.state.reports.size == 1 and player.state.review is none
+  expect player.state.finished.size == 1 and player.state.review is none
   expect screen_after("\r\r\r\ryn").contains("No. 2, light wear")
 }
 
@@ -225,12 +225,12 @@ test "whatever is pressed, a stone is reviewed once, as it was handed in" (choic
   for choice in choices.first_items(30) {
     _ = player.press(some_keys[choice % some_keys.size])
     state = player.state
-    expect state.reports.size == state.exercise.number - if state.review is none { 1 } else { 0 }
-    expect state.entries.map(indexed => indexed.number)
-      == List.filled_by(state.reports.size, at => at + 1)
+    expect state.finished.size == state.exercise.number - if state.review is none { 1 } else { 0 }
+    expect state.finished.map(sheet => sheet.entry.number)
+      == List.filled_by(state.finished.size, at => at + 1)
     if state.review is some(done) {
       expect done == review.Review.of(state.sheet, state.exercise.companions)
-      expect state.entries.last()
+      expect state.finished.last()?.entry
         == Entry.of(state.sheet, state.exercise.number, state.exercise.wear)
     }
   }
@@ -333,7 +333,7 @@ fn expect_full_credit_by_sight(number: Int, wear: Wear) {
   draft = player.press("")
   reviewed = player.press("\ry")
   expect reviewed.contains("wear: {4 * typed.size} of {4 * typed.size}")
-  for text in [draft, reviewed, player.state.reports[0]] {
+  for text in [draft, reviewed, player.state.finished[0].report] {
     expect without_margins(text).contains("\n{transcript_rows(made, typed)}\n")
   }
 }
