@@ -2,7 +2,7 @@
 import ./fillings { has_filling }
 import ./letters { Letter, Sign, dot }
 import ./marks { Trace }
-import ./partial { can_restore_part, is_exact, matches_all, matches_any }
+import ./partial { can_restore_part, is_exact, matches_all, matches_any, matches_of }
 import ./transcript { Answer }
 
 pub const full_credit = 4
@@ -145,6 +145,8 @@ fn verdict_on(
   matches: [List<Letter>],
   is_lost_name: Bool,
 ) -> Verdict {
+  proved require matches == matches_of(answer.reading, traces, supported)
+
   reading = answer.reading
   stance = stance_of(answer)
   if stance != :left_open and matches.is_empty() {

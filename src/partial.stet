@@ -11,6 +11,14 @@ pub spec fn matches_all(reading: [Sign], traces: [Trace], supported: [List<Lette
   every word in supported { is_filling(word, reading, traces) }
 }
 
+pub spec fn matches_of(
+  reading: [Sign],
+  traces: [Trace],
+  supported: [List<Letter>],
+) -> [List<Letter>] {
+  supported.filter(word => is_filling(word, reading, traces))
+}
+
 // It matches them all, with dots only where they differ.
 pub spec fn is_exact(reading: [Sign], traces: [Trace], supported: [List<Letter>]) -> Bool {
   reading.has(dot) and matches_all(reading, traces, supported) and every at in 0..reading.size {
@@ -73,7 +81,7 @@ pub fn coverage(
   supported: [List<Letter>],
   matches: [List<Letter>],
 ) -> Coverage {
-  proved require matches == supported.filter(word => is_filling(word, reading, traces))
+  proved require matches == matches_of(reading, traces, supported)
   claim (result == :exact) == is_exact(reading, traces, supported)
   claim (result == :narrow) == not matches_all(reading, traces, supported)
 

@@ -25,6 +25,12 @@ pub spec fn as_left_open(word: [Placed], traces: [Trace]) -> [u8] {
 }
 
 fn bracketed(reading: [Sign], seen: [Bool]) -> Text {
+  claim every traces: [Trace] {
+    if every at in 0..reading.size { seen.get(at) == is_seen(reading, at, traces) } {
+      result.bytes == as_restored(reading, reading.size, traces)
+    }
+  }
+
   var text = ""
   for at, sign in reading {
     if seen[at] {
