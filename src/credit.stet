@@ -56,12 +56,12 @@ pub table verdict_for(choice: Choice, stance: Stance) -> Verdict {
 }
 
 // For a partial reading that matches all of the supported ones, with dots only where they differ.
-pub fn exact_verdict(is_doubtful: Bool) -> Verdict {
-  if is_doubtful { :dotted_and_queried } else { :rightly_dotted }
+pub fn exact_verdict(is_queried: Bool) -> Verdict {
+  if is_queried { :dotted_and_queried } else { :rightly_dotted }
 }
 
 // For a partial reading that matches only some.
-pub table narrow_verdict(choice: Choice, is_doubtful: Bool) -> Verdict {
+pub table narrow_verdict(choice: Choice, is_queried: Bool) -> Verdict {
   :many | false => :stated_guess
   :many | true  => :queried_guess
   _     | false => :narrowed
@@ -95,7 +95,7 @@ pub spec fn due(
     (1, 2)
   }
 
-  if answer.is_doubtful { queried } else { stated }
+  if answer.is_queried { queried } else { stated }
 }
 
 spec fn due_if_open(traces: [Trace], supported: [List<Letter>], is_lost_name: Bool) -> Int {
@@ -132,7 +132,7 @@ pub fn judge(
       and (not matches_any(answer.reading, traces, supported)
         or is_lost_name
         or (has_rival(answer.reading, traces, supported)
-          and (not answer.is_doubtful or supported.size > 3))))
+          and (not answer.is_queried or supported.size > 3))))
 
   matches = supported.filter(word => fillings.fills(word, answer.reading, traces))
   Judgement { verdict: verdict_on(answer, traces, supported, matches, is_lost_name), matches }
@@ -160,15 +160,15 @@ fn verdict_on(
   if stance == :left_open { return open_verdict(choice, traces, supported) }
   if not reading.has(dot) { return verdict_for(choice, stance) }
   match partial.coverage(reading, traces, supported, matches) {
-    :exact => exact_verdict(answer.is_doubtful)
+    :exact => exact_verdict(answer.is_queried)
     :vague => vague_verdict(choice, traces, supported)
-    :narrow => narrow_verdict(choice, answer.is_doubtful)
+    :narrow => narrow_verdict(choice, answer.is_queried)
   }
 }
 
 fn stance_of(answer: Answer) -> Stance {
   if answer.reading.is_empty() { return :left_open }
-  if answer.is_doubtful { :queried } else { :stated }
+  if answer.is_queried { :queried } else { :stated }
 }
 
 fn choice_among(count: Size) -> Choice {
@@ -196,7 +196,7 @@ pub proof fn equal_support_earns_equal_credit(
   require not a.reading.is_empty() and not a.reading.has(dot)
   require not b.reading.is_empty() and not b.reading.has(dot)
   require matches_any(a.reading, traces, supported) == matches_any(b.reading, traces, supported)
-  require a.is_doubtful == b.is_doubtful
+  require a.is_queried == b.is_queried
   claim judge(a, traces, supported, is_lost_name).verdict.credit
     == judge(b, traces, supported, is_lost_name).verdict.credit
 }
@@ -229,7 +229,7 @@ pub proof fn some_answer_earns_full_credit(
   claim if partial.restoration(traces, supported) returns found {
     any answer in [
       Answer { reading: whole },
-      Answer { reading: whole, is_doubtful: true },
+      Answer { reading: whole, is_queried: true },
       Answer {},
       Answer { reading: found else [] },
     ] {

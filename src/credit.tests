@@ -4,10 +4,10 @@ import ./samples { lost, signs }
 const names: List<Text> = ["MARY", "ALICE", "HUGH", "SAML"]
 
 // Judges a reading of a word that's worn away, when the first `count` of `names` are supported.
-fn judged(count: Size, reading: Str, is_doubtful: Bool, is_lost_name: Bool = false) -> Verdict {
+fn judged(count: Size, reading: Str, is_queried: Bool, is_lost_name: Bool = false) -> Verdict {
   supported = names[..count].map(name => letters.of_text(name))
   judge(
-    Answer { reading: signs(reading), is_doubtful },
+    Answer { reading: signs(reading), is_queried },
     lost("MARY"),
     supported,
     is_lost_name,

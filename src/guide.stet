@@ -41,16 +41,16 @@ fn dots() -> List<Paragraph> {
     heading("If it matches                             state it        query it"),
     partial_row(
       "all, with dots only where they differ",
-      is_doubtful => "{credit.exact_verdict(is_doubtful).credit}",
+      is_queried => "{credit.exact_verdict(is_queried).credit}",
     ),
     partial_row("all, with a dot where they agree", _ => "as an open gap"),
     partial_row(
       "only some of two or three",
-      is_doubtful => "{credit.narrow_verdict(:few, is_doubtful).credit}",
+      is_queried => "{credit.narrow_verdict(:few, is_queried).credit}",
     ),
     partial_row(
       "only some of more",
-      is_doubtful => "{credit.narrow_verdict(:many, is_doubtful).credit}",
+      is_queried => "{credit.narrow_verdict(:many, is_queried).credit}",
     ),
     partial_row("none", _ => "{Verdict.unsupported.credit}"),
     blank(),

@@ -52,8 +52,8 @@ fn main() -> u8 {
   }
 
   // The screen is gone now, so this leaves the results where they can be read and copied.
-  for sheet in app.finished { Console.print(sheet.report) }
-  for line in name_index.lines(app.finished.map(sheet => sheet.entry)) { Console.print(line) }
+  for finished in app.finished { Console.print(finished.report) }
+  for line in name_index.lines(app.finished.map(finished => finished.entry)) { Console.print(line) }
 
   match ending {
     :quit => 0

@@ -10,11 +10,11 @@ import ./weather { Wear }
 // A name or year is none if it's unknown.
 pub data Entry { surname: Recorded?, forename: Recorded?, died: Recorded?, number: Int, wear: Wear }
 
-pub fn Entry.of(notes: Sheet, number: Int, wear: Wear) -> Entry {
+pub fn Entry.of(sheet: Sheet, number: Int, wear: Wear) -> Entry {
   Entry {
-    surname: notes.recorded(notes.worn.words_of(:surname)[0]).map(name => in_full(name)),
-    forename: notes.recorded(notes.worn.words_of(:forename)[0]).map(name => in_full(name)),
-    died: notes.recorded(notes.worn.words_of(:dates)[handbook.death_year_position]),
+    surname: sheet.recorded(sheet.worn.words_of(:surname)[0]).map(name => in_full(name)),
+    forename: sheet.recorded(sheet.worn.words_of(:forename)[0]).map(name => in_full(name)),
+    died: sheet.recorded(sheet.worn.words_of(:dates)[handbook.death_year_position]),
     number,
     wear,
   }
@@ -26,7 +26,7 @@ fn in_full(name: Recorded) -> Recorded {
   cut = letters.signs_to_text(name.signs)
   full = names.ordinary(cut) else return name
   is_legible = not name.seen.has(false)
-  var spelled = Recorded { signs: [], seen: [], is_doubtful: name.is_doubtful }, next = 0
+  var spelled = Recorded { signs: [], seen: [], is_queried: name.is_queried }, next = 0
   for letter in letters.of_text(full) {
     was_cut = next < cut.size and names.can_be_cut_as("{Char(letter)}", cut[next..next + 1])
     spelled.signs.push(letter)

@@ -19,8 +19,8 @@ test line_if_left_open {
 }
 
 test "a surname that's read as a handbook forename is given its ordinary spelling" {
-  notes = samples.filled_in(exercise.invent(59, :moderate).worn, samples.only_gap(3, "IAMES"))
-  expect Entry.of(notes, 59, :moderate).line() == "[James], unknown, died 1740 (stone 59, moderate)"
+  sheet = samples.filled_in(exercise.invent(59, :moderate).worn, samples.only_gap(3, "IAMES"))
+  expect Entry.of(sheet, 59, :moderate).line() == "[James], unknown, died 1740 (stone 59, moderate)"
 }
 
 // Mary Hall's stone has just its year of death and the ends of its names worn away.
@@ -49,7 +49,7 @@ test line_for {
 fn as_indexed(transcribed: Str) -> Text { capitalized(in_full(read_back(transcribed))) }
 
 fn read_back(transcribed: Str) -> Recorded {
-  var name = Recorded { signs: [], seen: [], is_doubtful: transcribed.ends_with("(?)") }
+  var name = Recorded { signs: [], seen: [], is_queried: transcribed.ends_with("(?)") }
   var is_seen = true
   for byte in transcribed.upper_ascii().bytes {
     if Sign.of(byte) is some(sign) {
@@ -168,12 +168,12 @@ test "a line says what the transcript does, whatever was typed" (
     }
   })
 
-  notes = samples.filled_in(made.worn, readings.map(reading => reading[..]))
-  transcribed = notes.transcript()
+  sheet = samples.filled_in(made.worn, readings.map(reading => reading[..]))
+  transcribed = sheet.transcript()
   [forename, surname] = transcribed[1].words().list() else panic("there aren't two names")
   [_, year, _, _] = transcribed[4].words().list() else panic("the year of death isn't there")
   shown = [surname, forename].map(name => if name.has('-') { "unknown" } else { as_indexed(name) })
   died = if year.has('-') { "unknown" } else { year }
-  expect Entry.of(notes, number, wear).line()
+  expect Entry.of(sheet, number, wear).line()
     == "{shown.join(", ")}, died {died} (stone {number}, {wear.name})"
 }

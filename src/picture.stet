@@ -73,10 +73,10 @@ pub fn lettering(word: [Letter]) -> List<Text> {
 }
 
 // The worn stone, with the readings chalked on it and a bar on each side of the selected gap.
-pub fn of_sheet(notes: Sheet) -> Frame {
-  var frame = of_stone(notes.worn)
-  for gap in notes.gaps { chalk(edit frame, notes.worn, gap.word, gap.answer.reading) }
-  selected = notes.current().word
+pub fn of_sheet(sheet: Sheet) -> Frame {
+  var frame = of_stone(sheet.worn)
+  for gap in sheet.gaps { chalk(edit frame, sheet.worn, gap.word, gap.answer.reading) }
+  selected = sheet.current().word
   for column in selected.stops() {
     for band in 0..band_count {
       put_cell(edit frame, column, selected.line, band, "┃", selection_style)
@@ -87,10 +87,10 @@ pub fn of_sheet(notes: Sheet) -> Frame {
 }
 
 // The same, cut down to the selected gap's line.
-pub fn of_selected_line(notes: Sheet) -> Frame {
+pub fn of_selected_line(sheet: Sheet) -> Frame {
   var strip = Frame.new((width, band_count))
-  top = 1 + notes.current().word.line * band_count
-  for row, runs in of_sheet(notes).runs()[top..top + band_count] { strip.put_row(0, row, runs) }
+  top = 1 + sheet.current().word.line * band_count
+  for row, runs in of_sheet(sheet).runs()[top..top + band_count] { strip.put_row(0, row, runs) }
   strip
 }
 

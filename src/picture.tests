@@ -68,26 +68,26 @@ fn surface_shown(frame: Frame) -> List<Char?> {
 
 test "no reading changes what looks cut, smooth or worn" (number: u32, wear: Wear) {
   worn = exercise.invent(number, wear).worn
-  var rng = random.new(number), notes = Sheet.new(worn)
-  for _ in 0..notes.gaps.size {
-    for letter in rng.sample(letters.alphabet, rng.below(10)) { notes.type_letter(letter) }
-    notes.move(1)
+  var rng = random.new(number), sheet = Sheet.new(worn)
+  for _ in 0..sheet.gaps.size {
+    for letter in rng.sample(letters.alphabet, rng.below(10)) { sheet.type_sign(letter) }
+    sheet.move(1)
   }
 
-  expect surface_shown(of_sheet(notes)) == surface_shown(of_sheet(Sheet.new(worn)))
+  expect surface_shown(of_sheet(sheet)) == surface_shown(of_sheet(Sheet.new(worn)))
 }
 
 test "nor does a partial reading" (number: u32, wear: Wear) {
   made = exercise.invent(number, wear)
-  var rng = random.new(number), notes = Sheet.new(made.worn)
-  for _ in 0..notes.gaps.size {
-    for sign in samples.signs(made.original[notes.current().index]) {
-      notes.type_letter(if rng.chance(0.3) { letters.dot } else { sign })
+  var rng = random.new(number), sheet = Sheet.new(made.worn)
+  for _ in 0..sheet.gaps.size {
+    for sign in samples.signs(made.original[sheet.current().index]) {
+      sheet.type_sign(if rng.chance(0.3) { letters.dot } else { sign })
     }
 
-    notes.move(1)
+    sheet.move(1)
   }
 
-  expect surface_shown(of_sheet(notes)) == surface_shown(of_sheet(Sheet.new(made.worn)))
-  expect not of_sheet(notes).text().contains("×")
+  expect surface_shown(of_sheet(sheet)) == surface_shown(of_sheet(Sheet.new(made.worn)))
+  expect not of_sheet(sheet).text().contains("×")
 }

@@ -14,13 +14,13 @@ import ./wording
 const indent = 2
 const most_readings_listed = 8
 
-fn transcript_lines(notes: Sheet) -> List<Paragraph> {
-  notes.transcript().map(line => plain(line, 2 * indent, styles.strong))
+fn transcript_lines(sheet: Sheet) -> List<Paragraph> {
+  sheet.transcript().map(line => plain(line, 2 * indent, styles.strong))
 }
 
 // The transcript so far, before it's handed in.
-pub fn draft(notes: Sheet) -> List<Paragraph> {
-  var page = [blank()] + transcript_lines(notes) + [
+pub fn draft(sheet: Sheet) -> List<Paragraph> {
+  var page = [blank()] + transcript_lines(sheet) + [
     blank(),
     plain(
       "[AB] is restored, [.] is one unknown letter, (?) is queried, [---] is open.",
@@ -29,8 +29,8 @@ pub fn draft(notes: Sheet) -> List<Paragraph> {
     blank(),
   ]
 
-  for at, gap in notes.gaps {
-    misfit = notes.misfit(gap) else continue
+  for at, gap in sheet.gaps {
+    misfit = sheet.misfit(gap) else continue
     reading = letters.signs_to_text(gap.answer.reading)
     warning =
       "{reading} doesn't fit gap {at + 1}, and will earn nothing. {wording.of_misfit(misfit)}"
@@ -40,7 +40,7 @@ pub fn draft(notes: Sheet) -> List<Paragraph> {
   page
 }
 
-pub fn of_review(done: Review, notes: Sheet, made: Exercise) -> List<Paragraph> {
+pub fn of_review(done: Review, sheet: Sheet, made: Exercise) -> List<Paragraph> {
   title = "Stone {made.number}, {made.wear.name} wear: {done.credit()} of {done.possible_credit()}"
   guesses = done.findings
       .filter(finding => finding.verdict.outran_evidence)
@@ -50,7 +50,7 @@ pub fn of_review(done: Review, notes: Sheet, made: Exercise) -> List<Paragraph> 
     .filter(finding => not finding.verdict.outran_evidence)
     .flat_map(finding => entry(finding, made))
   [blank(), heading(title), blank()]
-    + transcript_lines(notes)
+    + transcript_lines(sheet)
     + section("Guesses that outran the evidence", guesses)
     + section("Answers that kept within it", others)
 }

@@ -3,8 +3,8 @@ import ./samples { erase, filled_in, mary_exercise }
 import ./weather { Wear }
 
 fn reported(readings: [Str], made: Exercise = mary_exercise()) -> Text {
-  notes = filled_in(made.worn, readings)
-  prose.to_text(of_review(Review.of(notes, made.companions), notes, made))
+  sheet = filled_in(made.worn, readings)
+  prose.to_text(of_review(Review.of(sheet, made.companions), sheet, made))
 }
 
 // The review as one line, when just one gap is answered.
@@ -46,8 +46,8 @@ test "careful work has no guesses to review" {
 }
 
 test "a reading that doesn't fit is named in the draft and in the review" {
-  notes = filled_in(samples.worn_mary(), ["mar"])
-  expect prose.to_text(draft(notes)).contains("MAR doesn't fit gap 1, and will earn nothing.")
+  sheet = filled_in(samples.worn_mary(), ["mar"])
+  expect prose.to_text(draft(sheet)).contains("MAR doesn't fit gap 1, and will earn nothing.")
   expect reported(["mar"]).contains("You read MAR. It leaves 4 columns of the gap empty.")
 }
 

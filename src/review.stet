@@ -39,31 +39,31 @@ pub data Review {
   clashes: List<List<List<Sign>>>,
 }
 
-pub fn Review.of(notes: Sheet, companions: [Stone]) -> Review {
+pub fn Review.of(sheet: Sheet, companions: [Stone]) -> Review {
   // Each gap is judged once, against readings that depend on the stones and on no answer.
-  claim result.findings.size == notes.gaps.size
-  claim every at, gap in notes.gaps {
+  claim result.findings.size == sheet.gaps.size
+  claim every at, gap in sheet.gaps {
     finding = result.findings[at]
     finding.gap == gap
-      and finding.supported == evidence.weigh(notes.worn, companions)
-        .readings(gap.word.part, position_of(gap.index, notes.worn))
-      and finding.is_lost_name == evidence.weigh(notes.worn, companions).workshop
-        .is_lost_name(gap.word.part, notes.traces(gap))
+      and finding.supported == evidence.weigh(sheet.worn, companions)
+        .readings(gap.word.part, position_of(gap.index, sheet.worn))
+      and finding.is_lost_name == evidence.weigh(sheet.worn, companions).workshop
+        .is_lost_name(gap.word.part, sheet.traces(gap))
       and finding.verdict
         == credit.judge(
           gap.answer,
-          notes.traces(gap),
+          sheet.traces(gap),
           finding.supported,
           finding.is_lost_name,
         ).verdict
-      and finding.written == transcript.of_word(gap.answer, notes.traces(gap))
+      and finding.written == transcript.of_word(gap.answer, sheet.traces(gap))
   }
 
   // Equal support earns equal credit, since the credit follows from the support alone.
   claim every finding in result.findings {
     finding.verdict.credit == credit.due(
       finding.gap.answer,
-      notes.traces(finding.gap),
+      sheet.traces(finding.gap),
       finding.supported,
       finding.is_lost_name,
     )
@@ -71,11 +71,11 @@ pub fn Review.of(notes: Sheet, companions: [Stone]) -> Review {
 
   // No reading is called supported that the marks rule out.
   claim every finding in result.findings {
-    every reading in finding.supported { could_become(carved(reading), notes.traces(finding.gap)) }
+    every reading in finding.supported { could_become(carved(reading), sheet.traces(finding.gap)) }
   }
 
-  found = evidence.weigh(notes.worn, companions)
-  findings = notes.gaps.map(gap => examine(gap, notes, found))
+  found = evidence.weigh(sheet.worn, companions)
+  findings = sheet.gaps.map(gap => examine(gap, sheet, found))
   Review { findings, clashes: clashes_among(findings, found) }
 }
 
@@ -93,14 +93,14 @@ fn position_of(index: Size, worn: Stone) -> Size {
   worn.words[..index].count(word => word.part == part)
 }
 
-fn examine(gap: Gap, notes: Sheet, found: Evidence) -> Finding {
-  proved require notes.gaps.has(gap) and found.fits(notes.worn)
-  claim every reading in result.supported { could_become(carved(reading), notes.traces(gap)) }
+fn examine(gap: Gap, sheet: Sheet, found: Evidence) -> Finding {
+  proved require sheet.gaps.has(gap) and found.fits(sheet.worn)
+  claim every reading in result.supported { could_become(carved(reading), sheet.traces(gap)) }
   claim result.verdict.credit
-    == credit.due(gap.answer, notes.traces(gap), result.supported, result.is_lost_name)
+    == credit.due(gap.answer, sheet.traces(gap), result.supported, result.is_lost_name)
 
-  traces = notes.traces(gap)
-  position = position_of(gap.index, notes.worn)
+  traces = sheet.traces(gap)
+  position = position_of(gap.index, sheet.worn)
   supported = found.readings(gap.word.part, position)
   is_lost_name = found.workshop.is_lost_name(gap.word.part, traces)
   Judgement { verdict, matches } = credit.judge(gap.answer, traces, supported, is_lost_name)
@@ -113,7 +113,7 @@ fn examine(gap: Gap, notes: Sheet, found: Evidence) -> Finding {
     is_lost_name,
     basis: found.basis(gap.word.part, position),
     verdict,
-    fault: fault_behind(verdict, gap, position, notes, found),
+    fault: fault_behind(verdict, gap, position, sheet, found),
     excluded: excluded_by(gap.answer.reading, supported, matches),
     suggested: if is_lost_name { none } else { suggestion(gap.answer.reading, traces, supported) },
   }
@@ -123,13 +123,13 @@ fn fault_behind(
   verdict: Verdict,
   gap: Gap,
   position: Size,
-  notes: Sheet,
+  sheet: Sheet,
   found: Evidence,
 ) -> Fault? {
   match verdict {
-    :misfit => :marks(notes.misfit(gap) else panic("a misfit has no reason"))
+    :misfit => :marks(sheet.misfit(gap) else panic("a misfit has no reason"))
     :unsupported =>
-      :sense(objections.to_reading(gap.answer.reading, gap.word.part, position, found, notes.worn))
+      :sense(objections.to_reading(gap.answer.reading, gap.word.part, position, found, sheet.worn))
     else => none
   }
 }

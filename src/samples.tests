@@ -123,22 +123,22 @@ pub fn mary_exercise() -> Exercise {
 
 // Types a reading into each gap in turn. A question mark queries it.
 pub fn filled_in(worn: Stone, readings: [Str]) -> Sheet {
-  var filled = Sheet.new(worn)
+  var sheet = Sheet.new(worn)
   for reading in readings {
     for key in reading.chars {
       if letters.of_key(key) is some(letter) {
-        filled.type_letter(letter)
+        sheet.type_sign(letter)
       } else if key == '.' {
-        filled.type_letter(letters.dot)
+        sheet.type_sign(letters.dot)
       } else {
-        filled.toggle_doubt()
+        sheet.toggle_query()
       }
     }
 
-    filled.move(1)
+    sheet.move(1)
   }
 
-  filled
+  sheet
 }
 
 // Readings that leave the earlier gaps open. Gaps are counted from 1, as on the screen.

@@ -58,21 +58,21 @@ pub fn Sheet.move(edit self, steps: Int) { @selected = (@selected + steps).floor
 
 // A reading may overrun its gap, so that the learner can see by how much. It stops growing once
 // it's wider than the whole stone.
-pub fn Sheet.type_letter(edit self, sign: Sign) {
+pub fn Sheet.type_sign(edit self, sign: Sign) {
   if letters.least_width(@current().answer.reading) <= stone.width {
     @gaps[@selected].answer.reading.push(sign)
   }
 }
 
-pub fn Sheet.erase_letter(edit self) {
+pub fn Sheet.erase_sign(edit self) {
   _ = @gaps[@selected].answer.reading.pop()
   if @current().answer.reading.is_empty() { @clear() }
 }
 
 pub fn Sheet.clear(edit self) { @gaps[@selected].answer = Answer {} }
 
-pub fn Sheet.toggle_doubt(edit self) {
-  @gaps[@selected].answer.is_doubtful = not @current().answer.is_doubtful
+pub fn Sheet.toggle_query(edit self) {
+  @gaps[@selected].answer.is_queried = not @current().answer.is_queried
 }
 
 // A word that isn't a gap has an empty answer.

@@ -72,11 +72,11 @@ fn left_open(traces: [Trace]) -> Text {
 }
 
 // What the learner has typed for one word. With no signs, the gap is left open.
-pub data Answer { reading: List<Sign> = [], is_doubtful: Bool = false }
+pub data Answer { reading: List<Sign> = [], is_queried: Bool = false }
 
 // A word as it's written down. `seen` says for each sign whether it's read from the stone rather
 // than supposed.
-pub data Recorded { signs: List<Sign>, seen: List<Bool>, is_doubtful: Bool = false }
+pub data Recorded { signs: List<Sign>, seen: List<Bool>, is_queried: Bool = false }
 
 // It's none if the gap is left open, or the reading doesn't fit.
 pub fn Recorded.of(answer: Answer, traces: [Trace]) -> Recorded? {
@@ -84,7 +84,7 @@ pub fn Recorded.of(answer: Answer, traces: [Trace]) -> Recorded? {
   Recorded {
     signs: answer.reading,
     seen: fillings.seen_signs(answer.reading, traces),
-    is_doubtful: answer.is_doubtful,
+    is_queried: answer.is_queried,
   }
 }
 
@@ -94,7 +94,7 @@ pub fn Recorded.legible(word: [Letter]) -> Recorded {
 
 pub fn Recorded.text(self) -> Text {
   text = bracketed(@signs, @seen)
-  if @is_doubtful { text + "(?)" } else { text }
+  if @is_queried { text + "(?)" } else { text }
 }
 
 pub fn of_word(answer: Answer, traces: [Trace]) -> Text {
@@ -102,7 +102,7 @@ pub fn of_word(answer: Answer, traces: [Trace]) -> Text {
   claim if has_filling(answer.reading, traces) {
     result.bytes
       == as_restored(answer.reading, answer.reading.size, traces)
-        + if answer.is_doubtful { "(?)" } else { "" }
+        + if answer.is_queried { "(?)" } else { "" }
   }
 
   // Otherwise nothing of the answer is written. Whatever was cut, all that's settled of it is kept,

@@ -2,8 +2,8 @@ import random
 import ./plain_fillings { every_filling, random_case }
 import ./samples { lost, signs, worn }
 
-fn written(reading: Str, traces: [Trace], is_doubtful: Bool = false) -> Text {
-  of_word(Answer { reading: signs(reading), is_doubtful }, traces)
+fn written(reading: Str, traces: [Trace], is_queried: Bool = false) -> Text {
+  of_word(Answer { reading: signs(reading), is_queried }, traces)
 }
 
 const holed = worn("MARY", "......#########")
@@ -28,11 +28,11 @@ test "a gap that's left open keeps the letters that can be seen" {
 
 test "a reading that doesn't fit is left out" {
   expect written("LUCY", holed) == "M[---]Y"
-  expect written("MAR", holed, is_doubtful: true) == "M[---]Y"
+  expect written("MAR", holed, is_queried: true) == "M[---]Y"
 }
 
-test "doubt is recorded, and doesn't move the brackets" {
-  expect written("MARY", holed, is_doubtful: true) == "M[AR]Y(?)"
+test "a query is recorded, and doesn't move the brackets" {
+  expect written("MARY", holed, is_queried: true) == "M[AR]Y(?)"
 }
 
 test "the brackets in the text enclose just the letters that aren't settled" (seed: u16) {
@@ -59,7 +59,7 @@ test "the brackets in the text enclose just the letters that aren't settled" (se
 
 test "dots share their brackets with restored letters" {
   expect written("MA.Y", holed) == "M[A.]Y"
-  expect written("M..Y", holed, is_doubtful: true) == "M[..]Y(?)"
+  expect written("M..Y", holed, is_queried: true) == "M[..]Y(?)"
 }
 
 test "a dot on a settled letter doesn't hide it" { expect written("MAR.", holed) == "M[---]Y" }

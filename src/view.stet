@@ -135,52 +135,52 @@ fn entry(edit state: App) {
 
   // Some terminals send Backspace as Ctrl-H.
   if ui.is_pressed(:backspace) or ui.is_pressed(:char('h'), mods: :ctrl) {
-    state.amend((edit notes) => notes.erase_letter())
+    state.amend((edit sheet) => sheet.erase_sign())
   }
 
-  if ui.is_pressed(:delete) { state.amend((edit notes) => notes.clear()) }
-  if ui.is_pressed(:char('?')) { state.amend((edit notes) => notes.toggle_doubt()) }
-  if ui.is_pressed(:char('.')) { state.amend((edit notes) => notes.type_letter(letters.dot)) }
+  if ui.is_pressed(:delete) { state.amend((edit sheet) => sheet.clear()) }
+  if ui.is_pressed(:char('?')) { state.amend((edit sheet) => sheet.toggle_query()) }
+  if ui.is_pressed(:char('.')) { state.amend((edit sheet) => sheet.type_sign(letters.dot)) }
   ui.on_event(event => {
     :key(:char(key), :plain) = event else return false
     letter = letters.of_key(key) else return false
-    state.amend((edit notes) => notes.type_letter(letter))
+    state.amend((edit sheet) => sheet.type_sign(letter))
     true
   })
 }
 
-fn prompt(notes: Sheet) {
-  gap = notes.current()
+fn prompt(sheet: Sheet) {
+  gap = sheet.current()
   ui.canvas(height: :fixed(1), (edit frame) => {
     frame.append(
-      "Gap {notes.selected + 1} of {notes.gaps.size}, {gap.word.width()} wide: ",
+      "Gap {sheet.selected + 1} of {sheet.gaps.size}, {gap.word.width()} wide: ",
       styles.selected,
     )
     frame.append(letters.signs_to_text(gap.answer.reading), styles.strong)
     frame.cursor = frame.write_position()
-    if gap.answer.is_doubtful { frame.append(" (?)", styles.strong) }
+    if gap.answer.is_queried { frame.append(" (?)", styles.strong) }
   })
 }
 
 // Until the sheet is handed in, this speaks only of the marks. Weighing the rest of the evidence is
 // left to the learner.
 fn standing(state: App) -> Run {
-  notes = state.sheet
+  sheet = state.sheet
   if state.review is some(done) {
-    verdict = done.findings[notes.selected].verdict
+    verdict = done.findings[sheet.selected].verdict
     return Run {
       text: "Handed in, for {verdict.credit} of {credit.full_credit}. {report.remark(verdict)}",
     }
   }
 
-  gap = notes.current()
+  gap = sheet.current()
   if gap.answer.reading.is_empty() {
     return Run {
       text: "Type the word between the bars, or leave it open. A dot is an unknown letter.",
     }
   }
 
-  match notes.misfit(gap) {
+  match sheet.misfit(gap) {
     none if gap.answer.reading.has(letters.dot) => Run {
       text: "It fits the marks. Press ? if it rules out a reading that would do as well.",
       style: styles.good,

@@ -226,7 +226,7 @@ test "whatever is pressed, a stone is reviewed once, as it was handed in" (choic
     _ = player.press(some_keys[choice % some_keys.size])
     state = player.state
     expect state.finished.size == state.exercise.number - if state.review is none { 1 } else { 0 }
-    expect state.finished.map(sheet => sheet.entry.number)
+    expect state.finished.map(finished => finished.entry.number)
       == List.filled_by(state.finished.size, at => at + 1)
     if state.review is some(done) {
       expect done == review.Review.of(state.sheet, state.exercise.companions)
@@ -313,7 +313,7 @@ fn transcript_rows(made: exercise.Exercise, typed: Map<Int, Text>) -> Text {
     keys = typed.get(index) else ""
     answer = Answer {
       reading: samples.signs(keys.trim_suffix("?")),
-      is_doubtful: keys.ends_with("?"),
+      is_queried: keys.ends_with("?"),
     }
 
     rows[word.line].add(" " + transcript.of_word(answer, made.worn.traces(word)))

@@ -21,20 +21,20 @@ fn complaint(number: Int, wear: Wear) -> Text? {
 
   if made.worn.words.all(word => made.worn.read(word) is not none) { return "it has no gap" }
 
-  var notes = Sheet.new(made.worn)
-  for finding in Review.of(notes, made.companions).findings {
+  var sheet = Sheet.new(made.worn)
+  for finding in Review.of(sheet, made.companions).findings {
     cut = made.original[finding.gap.index]
     if not finding.supported.has(letters.of_text(cut)) { return "{cut} isn't supported" }
-    answer_well(edit notes, finding)
-    notes.move(1)
+    answer_well(edit sheet, finding)
+    sheet.move(1)
   }
 
-  done = Review.of(notes, made.companions)
+  done = Review.of(sheet, made.companions)
   if done.credit() < done.possible_credit() { "it can't earn full credit" } else { none }
 }
 
 // Answers the selected gap as the guide teaches.
-fn answer_well(edit notes: Sheet, finding: Finding) {
+fn answer_well(edit sheet: Sheet, finding: Finding) {
   supported = finding.supported
   is_many = supported.size > 3
   if finding.is_lost_name or (is_many and supported.any(word => word.size != supported[0].size)) {
@@ -43,10 +43,10 @@ fn answer_well(edit notes: Sheet, finding: Finding) {
 
   for at, letter in supported[0] {
     differs = is_many and supported.any(word => word[at] != letter)
-    notes.type_letter(if differs { letters.dot } else { letter })
+    sheet.type_sign(if differs { letters.dot } else { letter })
   }
 
-  if supported.size is 2..=3 { notes.toggle_doubt() }
+  if supported.size is 2..=3 { sheet.toggle_query() }
 }
 
 // Tries the stones from 1 to `last` in every wear, and returns an exit code.
