@@ -1,5 +1,5 @@
-// The block alphabet. A letter is five dots high, and is drawn in three rows of the terminal, which
-// are called bands here. Letters differ in width, so the length of a gap is evidence.
+// The block alphabet. A letter is five pixels high, and is drawn in three rows of the terminal,
+// which are called bands here. Letters differ in width, so the length of a gap is evidence.
 
 pub type Letter = u8 where 'A' <= it <= 'Z' or '0' <= it <= '9'
 
@@ -10,7 +10,7 @@ pub const dot: Sign = '.'
 
 pub const band_count = 3
 
-// What's cut in one cell of the terminal, which holds two dots.
+// What's cut in one cell of the terminal, which holds two pixels.
 pub table Cut | has_upper: Bool | has_lower: Bool {
   uncut       | false           | false
   upper       | true            | false
@@ -22,7 +22,7 @@ pub type Column = [Cut; 3]
 
 pub const blank: Column = [:uncut, :uncut, :uncut]
 
-// Each drawing has five rows of dots, from the top down.
+// Each drawing has five rows of pixels, from the top down.
 table drawing(letter: u8) -> Str {
   'A'  => ".##. #..# #### #..# #..#"
   'B'  => "###. #..# ###. #..# ###."
@@ -72,8 +72,8 @@ table cut_of(has_upper: Bool, has_lower: Bool) -> Cut {
 
 type Shape = List<Column> where it.size > 0
 
-fn parse_shape(dots: Str) -> Shape {
-  rows = dots.words().list()
+fn parse_shape(pixels: Str) -> Shape {
+  rows = pixels.words().list()
   var columns = List<Column>()
   for x in 0..(rows.first()?.size else 0) {
     is_cut = rows.map(row => row[x] == '#')

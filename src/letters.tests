@@ -1,4 +1,4 @@
-test "every letter is five even rows of dots" {
+test "every letter is five even rows of pixels" {
   for letter in alphabet {
     rows = drawing(letter).words().list()
     expect rows.size == 5 and rows.all(row => row.size == shape(letter).size - 1)

@@ -1,5 +1,5 @@
-// Draws a stone. What's seen is solid and what's supposed is dotted, like chalk, so the two can be
-// told apart without colour.
+// Draws a stone. What's seen is solid and what's supposed is stippled, like chalk, so the two can
+// be told apart without colour.
 import extra/tui { Frame, Style }
 import ./fillings
 import ./letters { Cut, Letter, Sign, band_count }
@@ -28,7 +28,7 @@ table solid(cut: Cut) -> Str {
 }
 
 // None of these is blank, since that would pass worn stone off as smooth.
-table dotted(cut: Cut) -> Str {
+table stippled(cut: Cut) -> Str {
   :uncut => "·"
   :upper => "⠛"
   :lower => "⣤"
@@ -111,7 +111,7 @@ fn chalk(edit frame: Frame, face: Stone, word: Word, reading: [Sign]) {
 
 fn chalked(spot: Spot, supposed: Cut) -> (Str, Style) {
   match spot {
-    :worn => (dotted(supposed), if supposed == :uncut { worn_style } else { chalk_style })
+    :worn => (stippled(supposed), if supposed == :uncut { worn_style } else { chalk_style })
     :sound(seen) if seen == supposed => (solid(seen), cut_style)
     :sound(:uncut) => ("×", clash_style)
     :sound(seen) => (solid(seen), clash_style)

@@ -13,7 +13,7 @@ test "a stone shows its strokes, its wear and its stops" {
     == ["  █▄ ▄█ ░░░░░░░░░ █ █  ", "• █ ▀ █ ░░░░░░░░░  █  •", "  ▀   ▀ ░░░░░░░░░  ▀   "]
 }
 
-test "a reading is dotted where it's supposed, and solid where it's seen" {
+test "a reading is stippled where it's supposed, and solid where it's seen" {
   expect forename_rows(of_sheet(filled_in(worn_mary(), ["mary", "", ""])))
     == ["┃ █▄ ▄█ ⣤⠛⠛⣤·⣿⠛⠛⣤ █ █ ┃", "┃ █ ▀ █ ⣿⠛⠛⣿·⣿⠛⣿·  █  ┃", "┃ ▀   ▀ ⠛··⠛·⠛··⠛  ▀  ┃"]
 }

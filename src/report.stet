@@ -4,12 +4,12 @@ import ./credit { Verdict }
 import ./evidence { Basis }
 import ./exercise { Exercise }
 import ./letters { Sign }
+import ./marks { Misfit }
 import ./objections { Objection }
 import ./prose { Paragraph, blank, heading, plain }
 import ./review { Finding, Review }
 import ./sheet { Sheet }
 import ./styles
-import ./wording
 
 const indent = 2
 const most_readings_listed = 8
@@ -32,8 +32,7 @@ pub fn draft(sheet: Sheet) -> List<Paragraph> {
   for at, gap in sheet.gaps {
     misfit = sheet.misfit(gap) else continue
     reading = letters.signs_to_text(gap.answer.reading)
-    warning =
-      "{reading} doesn't fit gap {at + 1}, and will earn nothing. {wording.of_misfit(misfit)}"
+    warning = "{reading} doesn't fit gap {at + 1}, and will earn nothing. {explain_misfit(misfit)}"
     page.push(plain(warning, style: styles.bad))
   }
 
@@ -102,10 +101,9 @@ fn grounds(finding: Finding, original: Str) -> Text {
   fault = match finding.fault {
     none => ""
     // Without the quotes, the sentence's full stop would look like one more dot.
-    some(:marks(misfit)) if reading.has('.') =>
-      "You read \"{reading}\". {wording.of_misfit(misfit)} "
-    some(:marks(misfit)) => "You read {reading}. {wording.of_misfit(misfit)} "
-    some(:sense(objection)) => "{explain(objection, reading)} "
+    some(:marks(misfit)) if reading.has('.') => "You read \"{reading}\". {explain_misfit(misfit)} "
+    some(:marks(misfit)) => "You read {reading}. {explain_misfit(misfit)} "
+    some(:sense(objection)) => "{explain_objection(objection, reading)} "
   }
 
   supported = listed(finding.supported.map(word => letters.to_text(word)))
@@ -143,7 +141,23 @@ fn introduce(basis: Basis) -> Text {
   }
 }
 
-fn explain(objection: Objection, reading: Str) -> Text {
+pub fn explain_misfit(misfit: Misfit) -> Text {
+  match misfit {
+    :too_short(count) => "It leaves {columns(count)} of the gap empty."
+    :too_long(count) => "It overruns the gap by {columns(count)}."
+    :loses_stroke => "It leaves out a stroke that survives."
+    :cuts_smooth_stone => "It needs a stroke where the stone is smooth."
+    :dots_fall_short(count) =>
+      "With letters that suit the marks, it leaves at least {columns(count)} empty."
+    :dots_overrun(count) => "It overruns the gap by at least {columns(count)}."
+    :dot_on_settled_letter => "It has a dot where the letter can be read."
+    :no_letters_suit => "No letters in place of its dots make it fit."
+  }
+}
+
+fn columns(count: Int) -> Text { count.with_noun("column", "columns") }
+
+fn explain_objection(objection: Objection, reading: Str) -> Text {
   match objection {
     :matches_nothing => "No supported reading can be made from {reading} by filling its dots."
     :not_in_handbook => "The handbook doesn't have {reading} for this place."

@@ -11,7 +11,6 @@ import ./prose
 import ./report
 import ./sheet { Sheet }
 import ./styles
-import ./wording
 
 // A stone, with one row above it and three below.
 const least_rows = picture.height + 4
@@ -190,9 +189,9 @@ fn standing(state: App) -> Run {
       style: styles.good,
     }
     some(misfit) if misfit is :too_short(_) | :dots_fall_short(_) => Run {
-      text: wording.of_misfit(misfit),
+      text: report.explain_misfit(misfit),
     }
-    some(misfit) => Run { text: wording.of_misfit(misfit), style: styles.bad }
+    some(misfit) => Run { text: report.explain_misfit(misfit), style: styles.bad }
   }
 }
 
