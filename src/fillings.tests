@@ -1,8 +1,6 @@
 import random
 import ./plain_fillings { every_filling, random_case, replacements }
-import ./samples { lost, signs, worn }
-
-const holed = worn("MARY", "......#########")
+import ./samples { holed, lost, signs }
 
 test "a dot is exactly one letter, of any width" {
   expect fits(signs(each("M..Y", "MA.Y", "M...Y", "M.....Y", "MARY")), holed)

@@ -1,7 +1,7 @@
 import ./exercise
 import ./hand
 import ./letters { Sign }
-import ./samples
+import ./samples { died_at, erase, forename_at, surname_at, without }
 
 fn line_if_left_open(number: Int) -> Text {
   Entry.of(Sheet.new(exercise.invent(number, :light).worn), number, :light).line()
@@ -25,10 +25,9 @@ test "a surname that's read as a handbook forename is given its ordinary spellin
 
 // Mary Hall's stone has just its year of death and the ends of its names worn away.
 fn line_for(forename: Str, surname: Str, year: Str) -> Text {
-  var face = samples.cut(samples.mary)
-  samples.erase(edit face, 3, 6)
-  samples.erase(edit face, 4, 5)
-  samples.erase(edit face, 11)
+  var face = without([died_at])
+  erase(edit face, forename_at, 6)
+  erase(edit face, surname_at, 5)
   Entry.of(samples.filled_in(face, [forename, surname, year]), 1, :heavy)
     .line()
     .trim_suffix(" (stone 1, heavy)")

@@ -1,5 +1,5 @@
 import ./epitaph { Epitaph }
-import ./samples { erase, filled_in, mary_exercise }
+import ./samples { born_at, erase, filled_in, mary_exercise, surname_at }
 import ./weather { Wear }
 
 fn reported(readings: [Str], made: Exercise = mary_exercise()) -> Text {
@@ -53,7 +53,7 @@ test "a reading that doesn't fit is named in the draft and in the review" {
 
 test "a long list of readings is cut short, and readings that clash are named" {
   var made = mary_exercise()
-  erase(edit made.worn, 9)
+  erase(edit made.worn, born_at)
   text = reported(["", "", "1740?", "59?"], made)
   expect text.words()
     .list()
@@ -114,9 +114,9 @@ test "it isn't shown if it was given, or if it restores no letter" {
 test "nor is it shown for a lost name" {
   var made = mary_exercise()
   made.worn = samples.cut(Epitaph { ..samples.mary, surname: "COOPER" })
-  erase(edit made.worn, 4, 0, 25)
+  erase(edit made.worn, surname_at, 0, 25)
   expect reported([], made).contains("[.OOPE]R")
-  erase(edit made.worn, 4)
+  erase(edit made.worn, surname_at)
   expect reported([], made).contains("HOOPER") and not reported([], made).contains(".OOPE")
 }
 

@@ -4,7 +4,10 @@ import ./exercise
 import ./hand
 import ./handbook { Part }
 import ./partial
-import ./samples { ann, companions, cut, erase, filled_in, mary, worn_mary }
+import ./samples {
+  age_at, ann, born_at, companions, cut, died_at, erase, filled_in, forename_at, mary, surname_at,
+  town_at, without, worn_mary,
+}
 import ./weather { Wear }
 
 fn reviewed(readings: [Str], worn: Stone = worn_mary()) -> Review {
@@ -27,9 +30,8 @@ test "what the carver cut earns no more than its rival" {
 }
 
 test "stones that look the same get the same review, whatever was carved" {
-  var york = cut(mary), bath = cut(Epitaph { ..mary, description: "LATE OF BATH" })
-  erase(edit york, 7)
-  erase(edit bath, 7)
+  york = without([town_at])
+  bath = without([town_at], Epitaph { ..mary, description: "LATE OF BATH" })
   reading = each("york", "york?", "bath", "hull", "")
   expect reviewed([reading], york) == reviewed([reading], bath)
 }
@@ -40,9 +42,7 @@ test "a reading that earns nothing is told why" {
 }
 
 test "readings that can't all be right are pointed out" {
-  var face = cut(mary)
-  erase(edit face, 9)
-  erase(edit face, 13)
+  face = without([born_at, age_at])
   expect reviewed(["1740?", "59?"], face).clashes == [[samples.signs("1740"), samples.signs("59")]]
   expect reviewed(["1740?", each("40?", "")], face).clashes.is_empty()
 }
@@ -164,7 +164,7 @@ test written_on {
 test "only a name can be lost, and one stroke saves it" {
   var face = cut(mary)
   first_worn_column = each(0, 1)
-  for index in [3, 4, 7] { erase(edit face, index, first_worn_column) }
+  for index in [forename_at, surname_at, town_at] { erase(edit face, index, first_worn_column) }
   is_bare = first_worn_column == 0
   expect reviewed([], face).findings.map(finding => finding.is_lost_name)
     == [is_bare, is_bare, false]
@@ -172,7 +172,7 @@ test "only a name can be lost, and one stroke saves it" {
 
 test "smooth stone doesn't save a name" {
   var face = cut(mary)
-  erase(edit face, 3, 0, 19)
+  erase(edit face, forename_at, 0, 19)
   expect reviewed([], face).findings[0].is_lost_name
 }
 
@@ -282,7 +282,7 @@ test "the reason that's given against a figure is true" {
     var pattern = ""
     for at, digit in digits.bytes {
       if rng.chance(0.5) or at == digits.size - 1 {
-        erase(edit face, 9 + 2 * figure, 4 * at, 4 * at + 4)
+        erase(edit face, born_at + 2 * figure, 4 * at, 4 * at + 4)
         pattern.add(if figure == guessed { "{rng.below(10)}" } else { "?" })
       } else {
         pattern.push_char(Char(digit))
@@ -356,8 +356,7 @@ test "a clash is named whenever there is one, and with no reading that it doesn'
 }
 
 test "partial figures clash just when no choice of their digits adds up" {
-  var face = cut(mary)
-  for index in [9, 11, 13] { erase(edit face, index) }
+  face = without([born_at, died_at, age_at])
   readings = ["172.", each("178.", "17.0", "1789"), each("3.", "4.", "5.", "7.")]
   done = reviewed(readings, face)
   deaths = deaths_that_add_up(readings.map(reading => reading.replace(".", "?")))

@@ -1,4 +1,4 @@
-// Worn words, made by hand for the tests.
+// What the tests share: worn words and stones that are made by hand, and ways to fill in a sheet.
 import ./epitaph { Epitaph }
 import ./exercise { Exercise }
 import ./hand { Hand }
@@ -24,6 +24,9 @@ pub fn worn(word: Str, wear: Str) -> List<Trace> {
 pub fn lost(word: Str) -> List<Trace> {
   worn(word, "#".repeat(letters.width(letters.of_text(word))))
 }
+
+// MARY, with nothing left of the AR.
+pub const holed = worn("MARY", "......#########")
 
 pub fn signs(reading: Str) -> List<Sign> {
   reading.bytes.map(byte => Sign.of(byte) else panic("{reading} can't be typed"))
@@ -109,10 +112,8 @@ pub fn without(indexes: [Int], text: Epitaph = mary, carver: Hand = plain_hand) 
 
 // Mary's stone, without the AR of her name, the town, or her age.
 pub fn worn_mary() -> Stone {
-  var face = cut(mary)
-  erase(edit face, 3, 6, 15)
-  erase(edit face, 7)
-  erase(edit face, 13)
+  var face = without([town_at, age_at])
+  erase(edit face, forename_at, 6, 15)
   face
 }
 

@@ -1,8 +1,8 @@
-import ./samples { filled_in, worn_mary }
+import ./samples { age_at, filled_in, forename_at, town_at, worn_mary }
 
 test "a new sheet has an open gap for each word that can't be read" {
   fresh = Sheet.new(worn_mary())
-  expect fresh.gaps.map(gap => gap.index) == [3, 7, 13]
+  expect fresh.gaps.map(gap => gap.index) == [forename_at, town_at, age_at]
   expect fresh.transcript() == [
     "IN MEMORY OF",
     "M[---]Y HALL",

@@ -1,6 +1,6 @@
 import ./epitaph { Epitaph }
 import ./hand
-import ./samples { mary, plain_hand }
+import ./samples { forename_at, mary, plain_hand, surname_at }
 
 const fresh = carve(mary.wording(plain_hand))
 
@@ -17,8 +17,9 @@ test "a fresh stone reads back line by line" {
 }
 
 test "a line is centred, and neighbours share a stop" {
-  expect fresh.words[3] == Word { part: :forename, line: 1, start: 18, end: 38 }
-  expect fresh.words[3].stops() == [16, 38] and fresh.words[4].stops() == [38, 58]
+  expect fresh.words[forename_at] == Word { part: :forename, line: 1, start: 18, end: 38 }
+  expect fresh.words[forename_at].stops() == [16, 38]
+    and fresh.words[surname_at].stops() == [38, 58]
 }
 
 test "wear can make a word illegible, and can be taken back" {
@@ -28,7 +29,7 @@ test "wear can make a word illegible, and can be taken back" {
   }
 
   expect lines_read(stone)[1] == "? HALL"
-  stone.spare(stone.words[3], fresh)
+  stone.spare(stone.words[forename_at], fresh)
   expect stone.lines == fresh.lines
 }
 

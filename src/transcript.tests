@@ -1,12 +1,10 @@
 import random
 import ./plain_fillings { every_filling, random_case }
-import ./samples { lost, signs, worn }
+import ./samples { holed, lost, signs, worn }
 
 fn written(reading: Str, traces: [Trace], is_queried: Bool = false) -> Text {
   of_word(Answer { reading: signs(reading), is_queried }, traces)
 }
-
-const holed = worn("MARY", "......#########")
 
 test "restored letters are bracketed, and neighbours share their brackets" {
   expect written("MARY", holed) == "M[AR]Y"
