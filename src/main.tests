@@ -44,26 +44,15 @@ test "it says so if there's no terminal" {
   expect main() == 1 and Log.lines.any(line => line.contains("can't use the terminal"))
 }
 
-test "the review is printed once the screen is gone, however the program ends" {
-  run_as_written()
-  Env.arguments = ["--stone", "7", "--wear", "heavy"]
-  Stdin.after(1s, "\r\t\t\t\ry")
-  Stdin.after(2s, each("\x03", "\x1b"))
-  Stdin.after(3s, "y")
-  _ = main()
-  (_, some(printed)) = Stdout.out.cut_bytes("\x1b[?1049l") else panic("the screen wasn't put back")
-  expect printed.contains("Stone 7, heavy wear: ") and printed.contains("[---]")
-}
-
 // From the stone's page, this hands the sheet in.
 const hand_in = "\t\t\t\ry"
 
 type WayOut = escape | ctrl_c | sigterm
 
-// What's printed after a sitting that begins on this stone, in light wear.
-fn printed_after(first_stone: Int, keys: Str, way_out: WayOut = :escape) -> Text {
+// What's printed after a sitting that is started with these options.
+fn printed_after(options: Str, keys: Str, way_out: WayOut = :escape) -> Text {
   run_as_written()
-  Env.arguments = ["--stone", "{first_stone}"]
+  Env.arguments = options.words().map(word => Text(word))
   Stdin.after(1s, "\r{keys}")
   match way_out {
     :escape => {
@@ -84,13 +73,18 @@ fn index_in(printed: Str) -> List<Str> {
   index.lines()
 }
 
+test "the review is printed once the screen is gone, however the program ends" {
+  printed = printed_after("--stone 7 --wear heavy", hand_in, each(WayOut.all))
+  expect printed.contains("Stone 7, heavy wear: ") and printed.contains("[---]")
+}
+
 test "the index follows the review, however the program ends" {
-  expect printed_after(21, hand_in, each(WayOut.all))
+  expect printed_after("--stone 21", hand_in, each(WayOut.all))
     .ends_with(".\n\nIndex\nCarter, unknown, died 1842 (stone 21, light)\n")
 }
 
 test "the index is in order of surname" {
-  index = index_in(printed_after(21, "{hand_in}n".repeat(3) + hand_in))
+  index = index_in(printed_after("--stone 21", "{hand_in}n".repeat(3) + hand_in))
   expect index.size == 4
   for at, (surname, number) in [("Bell", 24), ("Carter", 21), ("Cook", 23), ("Jones", 22)] {
     expect index[at].starts_with("{surname}, ") and index[at].ends_with("(stone {number}, light)")
@@ -98,7 +92,7 @@ test "the index is in order of surname" {
 }
 
 test "unknown surnames are in order of forename" {
-  index = index_in(printed_after(72, "{hand_in}n".repeat(4) + hand_in))
+  index = index_in(printed_after("--stone 72", "{hand_in}n".repeat(4) + hand_in))
   expect index.size == 5 and index[4] == "unknown, unknown, died 1669 (stone 73, light)"
   for at, (forename, number) in [("James", 75), ("Joan", 74), ("Mary", 76), ("William", 72)] {
     expect index[at].starts_with("unknown, {forename}, ")
@@ -107,7 +101,7 @@ test "unknown surnames are in order of forename" {
 }
 
 test "after Ctrl-C, the index leaves out the stone that wasn't handed in" {
-  index = index_in(printed_after(93, "{hand_in}n".repeat(5), :ctrl_c))
+  index = index_in(printed_after("--stone 93", "{hand_in}n".repeat(5), :ctrl_c))
   expect index.size == 5
   for at, (name, number) in [
     ("Fuller", 93),
@@ -121,7 +115,7 @@ test "after Ctrl-C, the index leaves out the stone that wasn't handed in" {
 }
 
 test "nothing is printed if no sheet was handed in" {
-  expect printed_after(21, "", each(WayOut.all)) == ""
+  expect printed_after("--stone 21", "", each(WayOut.all)) == ""
 }
 
 test "a wrong option is refused" {

@@ -19,7 +19,7 @@ test line_if_left_open {
 }
 
 test "a surname that's read as a handbook forename is given its ordinary spelling" {
-  sheet = samples.filled_in(exercise.invent(59, :moderate).worn, samples.only_gap(3, "IAMES"))
+  sheet = samples.answered(59, :moderate, [(3, "IAMES")]).sheet
   expect Entry.of(sheet, 59, :moderate).line() == "[James], unknown, died 1740 (stone 59, moderate)"
 }
 

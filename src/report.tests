@@ -1,15 +1,20 @@
 import ./epitaph { Epitaph }
-import ./samples { born_at, erase, filled_in, mary_exercise, surname_at }
+import ./samples { Answered, answered, born_at, erase, filled_in, mary_exercise, surname_at }
 import ./weather { Wear }
 
-fn reported(readings: [Str], made: Exercise = mary_exercise()) -> Text {
-  sheet = filled_in(made.worn, readings)
-  prose.to_text(of_review(Review.of(sheet, made.companions), sheet, made))
+fn printed(done: Answered) -> Text {
+  prose.to_text(of_review(done.review(), done.sheet, done.exercise))
 }
+
+fn reported(readings: [Str], made: Exercise = mary_exercise()) -> Text {
+  printed(Answered { exercise: made, sheet: filled_in(made.worn, readings) })
+}
+
+fn unwrapped(text: Str) -> Text { text.words().list().join(" ") }
 
 // The review as one line, when just one gap is answered.
 fn reported_gap(number: Int, wear: Wear, gap: Int, reading: Str) -> Text {
-  reported(samples.only_gap(gap, reading), exercise.invent(number, wear)).words().list().join(" ")
+  unwrapped(printed(answered(number, wear, [(gap, reading)])))
 }
 
 test "a review has the transcript, and then the guesses that outran the evidence" {
@@ -55,24 +60,21 @@ test "a long list of readings is cut short, and readings that clash are named" {
   var made = mary_exercise()
   erase(edit made.worn, born_at)
   text = reported(["", "", "1740?", "59?"], made)
-  expect text.words()
-    .list()
-    .join(" ")
-    .contains("allow 10, 11, 12, 13, 14, 15, 16, 17 and 82 others equally")
+  expect unwrapped(text).contains("allow 10, 11, 12, 13, 14, 15, 16, 17 and 82 others equally")
   expect text.contains("Each of 1740 and 59 is possible, but they can't all be right together.")
 }
 
 test "a year that adds up isn't said to disagree with the stone's other dates" {
   // The stone has BORNE 1780 and AGED 58, but the workshop's years begin in 1839.
-  text = reported(["", "1838"], exercise.invent(4332, :light))
-  expect text.contains("0/4  1[838], line 5.")
+  text = reported_gap(4332, :light, 2, "1838")
+  expect text.contains("0/4 1[838], line 5.")
   expect text.contains("With 1838 the dates can add up, but the death is too far from those")
   expect not text.contains("1838 doesn't agree with the other dates.")
 }
 
 test "two names that need opposite habits are pointed out" {
   // No stone shows whether this carver cuts I for J, but it's always or never.
-  text = reported(["", "", "jane?", "ioyce?"], exercise.invent(837, :light))
+  text = printed(answered(837, :light, [(3, "jane?"), (4, "ioyce?")]))
   expect text.contains("Each of JANE and IOYCE is possible, but")
 }
 
@@ -135,10 +137,9 @@ test "a partial reading that earns nothing is told why" {
 }
 
 test "a partial reading clashes if none of its matches could be right" {
-  made = exercise.invent(21, :heavy)
-  expect reported(["", "", "1764", "", "", "", "5."], made)
+  expect printed(answered(21, :heavy, [(3, "1764"), (7, "5.")]))
     .contains("Each of 1764 and 5. is possible")
-  expect not reported(["", "", "1764", "", "", "", "7."], made).contains("Each of")
+  expect not printed(answered(21, :heavy, [(3, "1764"), (7, "7.")])).contains("Each of")
 }
 
 test "a word that goes against a shared phrase is told what the other stones have" {
@@ -163,8 +164,7 @@ test "a forename that's read as a surname is told that it isn't in the handbook 
 }
 
 test "separate clashes are named one after the other" {
-  readings = ["", "JANE?", "IOYCE?", "", "", "1611?", "", "50?"]
-  text = reported(readings, exercise.invent(837, :moderate))
+  text = printed(answered(837, :moderate, [(2, "JANE?"), (3, "IOYCE?"), (6, "1611?"), (8, "50?")]))
   expect text.contains("Stone 837, moderate wear: 18 of 32")
   expect text.lines().filter(line => line.contains("Each of")) == [
     "  Each of 1611 and 50 is possible, but they can't all be right together.",

@@ -5,8 +5,8 @@ import ./hand
 import ./handbook { Part }
 import ./partial
 import ./samples {
-  age_at, ann, born_at, companions, cut, died_at, erase, filled_in, forename_at, mary, surname_at,
-  town_at, without, worn_mary,
+  age_at, ann, answered, born_at, companions, cut, died_at, erase, filled_in, forename_at, mary,
+  surname_at, town_at, without, worn_mary,
 }
 import ./weather { Wear }
 
@@ -48,8 +48,7 @@ test "readings that can't all be right are pointed out" {
 }
 
 fn finding_on(number: Int, wear: Wear, gap: Int, reading: Str) -> Finding {
-  made = exercise.invent(number, wear)
-  Review.of(filled_in(made.worn, samples.only_gap(gap, reading)), made.companions).findings[gap - 1]
+  answered(number, wear, [(gap, reading)]).review().findings[gap - 1]
 }
 
 // The credit when it's stated and when it's queried. A star marks a guess.
@@ -119,32 +118,23 @@ test credit_on {
   59, :moderate, 3, "IAMES"     => "0*/0*"
 }
 
-// The last word of stone 1262 is JVST or LOVE, and its forename is lost.
-fn stone_1262(forename: Str, last_word: Str) -> Review {
-  made = exercise.invent(1262, :heavy)
-  var readings = samples.only_gap(11, last_word)
-  readings[2] = forename
-  Review.of(filled_in(made.worn, readings), made.companions)
-}
-
+// On stone 1262, gap 3 is a lost forename, and gap 11 is JVST or LOVE.
 test "a lost name that's left open clashes with nothing" {
-  done = stone_1262("", "JVST?")
+  done = answered(1262, :heavy, [(11, "JVST?")]).review()
   expect done.findings[10].verdict.credit == 4 and done.clashes.is_empty()
   expect done.findings[2].verdict.credit == 4
   expect done.findings[2].supported.map(word => letters.to_text(word)) == ["BENI", "IANE"]
 }
 
 test "a guess at a lost name can still clash" {
-  done = stone_1262("IANE", "JVST?")
+  done = answered(1262, :heavy, [(3, "IANE"), (11, "JVST?")]).review()
   expect done.findings[10].verdict.credit == 4 and done.findings[2].verdict.credit == 1
   expect done.clashes == [[samples.signs("IANE"), samples.signs("JVST")]]
-  expect stone_1262("IANE", "LOVE?").clashes.is_empty()
+  expect answered(1262, :heavy, [(3, "IANE"), (11, "LOVE?")]).review().clashes.is_empty()
 }
 
 test "readings in two separate clashes all keep their credit" {
-  made = exercise.invent(837, :moderate)
-  readings = ["", "JANE?", "IOYCE?", "", "", "1611?", "", "50?"]
-  done = Review.of(filled_in(made.worn, readings), made.companions)
+  done = answered(837, :moderate, [(2, "JANE?"), (3, "IOYCE?"), (6, "1611?"), (8, "50?")]).review()
   expect [2, 3, 6, 8].map(gap => done.findings[gap - 1].verdict.credit) == [4, 4, 2, 4]
 }
 

@@ -1,12 +1,14 @@
 // What the tests share: worn words and stones that are made by hand, and ways to fill in a sheet.
 import ./epitaph { Epitaph }
-import ./exercise { Exercise }
+import ./exercise { Exercise, invent }
 import ./hand { Hand }
 import ./handbook { Life }
 import ./letters { Sign }
 import ./marks { Trace }
+import ./review { Review }
 import ./sheet { Sheet }
 import ./stone { Stone }
+import ./weather { Wear }
 
 // Carves a word and wears it. `wear` has a character for each column: `#` wears all of it, `^`, `-`
 // and `_` wear its top, middle or bottom, and `.` spares it. Columns past its end are spared.
@@ -122,27 +124,45 @@ pub fn mary_exercise() -> Exercise {
   Exercise { number: 1, wear: :light, worn: worn_mary(), companions: companions(), original }
 }
 
-// Types a reading into each gap in turn. A question mark queries it.
+// Types into the selected gap. A question mark queries the reading.
+fn type_reading(edit sheet: Sheet, reading: Str) {
+  for key in reading.chars {
+    if letters.of_key(key) is some(letter) {
+      sheet.type_sign(letter)
+    } else if key == '.' {
+      sheet.type_sign(letters.dot)
+    } else {
+      sheet.toggle_query()
+    }
+  }
+}
+
+// Types a reading into each gap in turn.
 pub fn filled_in(worn: Stone, readings: [Str]) -> Sheet {
   var sheet = Sheet.new(worn)
   for reading in readings {
-    for key in reading.chars {
-      if letters.of_key(key) is some(letter) {
-        sheet.type_sign(letter)
-      } else if key == '.' {
-        sheet.type_sign(letters.dot)
-      } else {
-        sheet.toggle_query()
-      }
-    }
-
+    type_reading(edit sheet, reading)
     sheet.move(1)
   }
 
   sheet
 }
 
-// Readings that leave the earlier gaps open. Gaps are counted from 1, as on the screen.
-pub fn only_gap(gap: Int, reading: Str) -> List<Str> {
-  List.filled_by(gap, at => if at == gap - 1 { reading } else { "" })
+// An exercise, and the sheet that was filled in for it.
+pub data Answered { exercise: Exercise, sheet: Sheet }
+
+// A numbered stone, with each reading typed into its gap and the other gaps left open. Gaps are
+// counted from 1, as on the screen.
+pub fn answered(number: Int, wear: Wear, readings: [(Int, Str)]) -> Answered {
+  exercise = invent(number, wear)
+  var sheet = Sheet.new(exercise.worn)
+  for (gap, reading) in readings {
+    if not 1 <= gap <= sheet.gaps.size { panic("stone {number} has no gap {gap}") }
+    sheet.move(gap - 1 - sheet.selected)
+    type_reading(edit sheet, reading)
+  }
+
+  Answered { exercise, sheet }
 }
+
+pub fn Answered.review(self) -> Review { Review.of(@sheet, @exercise.companions) }

@@ -1,5 +1,5 @@
-// A Session runs the view with no terminal. These tests use Mary's stone, whose gaps were cut as
-// MARY, YORK and 59.
+// A Session runs the view with no terminal. Unless a test names a numbered stone, it's on Mary's,
+// whose gaps were cut as MARY, YORK and 59.
 import ./exercise
 import ./name_index { Entry }
 import ./recorder { Handbook }
@@ -73,7 +73,7 @@ test "a full stop types a dot, and the smallest screen has room to say how it st
 }
 
 test "Enter goes on from a partial reading only if it fits" {
-  var player = Player { ..Player.new(), state: App.new(exercise.invent(4, :moderate)) }
+  var player = Player.on_stone(4, :moderate)
   expect player.press(right.repeat(4) + "177...\r").contains("Gap 5 of")
   expect not player.press("{delete}178.\r").contains("Gap 5 of")
 }
@@ -138,7 +138,7 @@ test "the handbook scrolls down to the alphabet" {
 test "the handbook has the spellings of parts that have no gap" {
   // The gaps are in the forename and the description. Only words of other parts, such as THE and
   // DIED, show that this carver wouldn't have cut KYND.
-  var player = Player { ..Player.new(), state: App.new(exercise.invent(918, :light)) }
+  var player = Player.on_stone(918, :light)
   var shown = player.press("\t")
   for _ in 0..8 { shown.add(player.press(page_down)) }
   expect shown.contains("YE 8 for THE") and shown.contains("DYED 18 for DIED")
@@ -327,14 +327,13 @@ fn without_margins(shown: Str) -> Text {
 }
 
 fn expect_full_credit_by_sight(number: Int, wear: Wear) {
-  made = exercise.invent(number, wear)
-  var player = Player { ..Player.new(), state: App.new(made) }
+  var player = Player.on_stone(number, wear)
   typed = player.restore_by_sight()
   draft = player.press("")
   reviewed = player.press("\ry")
   expect reviewed.contains("wear: {4 * typed.size} of {4 * typed.size}")
   for text in [draft, reviewed, player.state.finished[0].report] {
-    expect without_margins(text).contains("\n{transcript_rows(made, typed)}\n")
+    expect without_margins(text).contains("\n{transcript_rows(player.state.exercise, typed)}\n")
   }
 }
 
