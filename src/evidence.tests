@@ -168,7 +168,7 @@ test "every word's supported readings are the plain model's" (
   expect_as_recorder_finds(made.worn, made.companions)
 }
 
-test "in every hand, they're the plain model's when all but the forename or surname is lost" {
+test "in every hand, the supported readings are the plain model's when only one name is left" {
   carver = each(hand.all)
   kept = each(forename_at, surname_at)
   text = Epitaph { ..mary, forename: "JAMES", surname: "JUDD" }
@@ -196,7 +196,7 @@ test "a habit counts even if just one part of one stone shows it" {
   expect_as_recorder_finds(without([each(forename_at, surname_at)], texts[3], carver), others)
 }
 
-test "they're the plain model's when only smooth stone is left of a name" {
+test "the supported readings are the plain model's when only smooth stone is left of a name" {
   carver = each(samples.plain_hand, Hand { habits: copy Habit.all })
   text = Epitaph {
     ..mary,

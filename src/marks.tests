@@ -22,7 +22,7 @@ test "a reading has to fill the gap exactly" {
   expect misfit_of("MARYI", worn("MARY", "")) == :too_long(2)
 }
 
-test "it's the width that counts, and not the number of letters" {
+test "a reading fits by its width, and not by its number of letters" {
   expect misfit_of("ALICE", lost("MARY")) is none
 }
 

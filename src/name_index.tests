@@ -150,7 +150,7 @@ test "every pair of names is filed in order, by surname and then by forename" {
 
 type Attempt = left_open | as_cut | queried | dotted | too_long
 
-test "a line says what the transcript does, whatever was typed" (
+test "a line of the index says what the transcript does, whatever was typed" (
   number: u32,
   wear: Wear,
   attempts: [Attempt; 4],

@@ -66,7 +66,7 @@ fn surface_shown(frame: Frame) -> List<Char?> {
   })
 }
 
-test "no reading changes what looks cut, smooth or worn" (number: u32, wear: Wear) {
+test "no whole reading changes what looks cut, smooth or worn" (number: u32, wear: Wear) {
   worn = exercise.invent(number, wear).worn
   var rng = random.new(number), sheet = Sheet.new(worn)
   for _ in 0..sheet.gaps.size {
@@ -77,7 +77,7 @@ test "no reading changes what looks cut, smooth or worn" (number: u32, wear: Wea
   expect surface_shown(of_sheet(sheet)) == surface_shown(of_sheet(Sheet.new(worn)))
 }
 
-test "nor does a partial reading" (number: u32, wear: Wear) {
+test "no partial reading changes what looks cut, smooth or worn" (number: u32, wear: Wear) {
   made = exercise.invent(number, wear)
   var rng = random.new(number), sheet = Sheet.new(made.worn)
   for _ in 0..sheet.gaps.size {

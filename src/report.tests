@@ -108,12 +108,12 @@ test "the review shows the partial reading that would have restored a letter" {
   expect reported_gap(44, :heavy, 2, "cooper?").contains("is written [.O]OPER.")
 }
 
-test "it isn't shown if it was given, or if it restores no letter" {
+test "the review offers no partial reading that was given, or that restores no letter" {
   expect not reported_gap(1, :moderate, 6, each("17..", "17..?")).contains("is written [17..]")
   expect not reported_gap(21, :heavy, 3, "").contains("is written")
 }
 
-test "nor is it shown for a lost name" {
+test "the review offers no partial reading for a lost name" {
   var made = mary_exercise()
   made.worn = samples.cut(Epitaph { ..samples.mary, surname: "COOPER" })
   erase(edit made.worn, surname_at, 0, 25)
@@ -154,7 +154,7 @@ test "a stock word is told if the rest of its line rules it out" {
   )
 }
 
-test "a figure that begins with 0 is told that none is written so" {
+test "a figure that begins with 0 is told that no year or age does" {
   expect reported_gap(21, :heavy, 7, "09").contains("No year or age is written as 09.")
 }
 

@@ -342,6 +342,6 @@ test "full credit can be earned from what's on the screen" {
   expect_full_credit_by_sight(each(1..=8), each(Wear.all))
 }
 
-test "so it can where a habit shows only in parts that have no gap" {
+test "full credit can be earned from the screen when only parts with no gap show a habit" {
   expect_full_credit_by_sight(918, :light)
 }
