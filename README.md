@@ -1,36 +1,93 @@
 # Restore the Worn Inscription
 
-A reading exercise for people who record old memorials. The program carves an invented epitaph in
-block letters and wears it away. You type the missing words, helped by a handbook of stock phrases,
-the dates, and three better-preserved stones by the same carver. It gives you a transcript with the
-restored letters in brackets, and a review of the guesses that outran the evidence.
-
-    ┃ █▄ ▄█ ░░░░░░░░░ █ █ ┃        ┃ █▄ ▄█ ⣤⠛⠛⣤·⣿⠛⠛⣤ █ █ ┃
-    ┃ █ ▀ █ ░░░░░░░░░  █  ┃   →    ┃ █ ▀ █ ⣿⠛⠛⣿·⣿⠛⣿·  █  ┃   →    M[AR]Y
-    ┃ ▀   ▀ ░░░░░░░░░  ▀  ┃        ┃ ▀   ▀ ⠛··⠛·⠛··⠛  ▀  ┃
+This program is a reading exercise for people who record old memorials. It teaches you to keep what you
+can see apart from what you suppose. It carves an invented epitaph in block letters and wears it away.
+You type the missing words, helped by a handbook of stock phrases, the dates, and three better-preserved
+stones by the same carver. It gives you a transcript with the restored letters in brackets, and a review
+of the guesses that outran the evidence.
 
 ## Running it
 
-    stet build
-    tmp/main                            # a random stone
-    tmp/main --stone 21 --wear moderate # the same stone every time, as for a class
+Run `stet build`, and then start `tmp/main` in a UTF-8 terminal of at least 78 columns and 24 rows. It
+works without colour.
 
-The wear is `light`, `moderate` or `heavy`. It needs a UTF-8 terminal of at least 78 by 24, and
-works without colour. It reads and writes no files. When you quit, it prints your reviews and an
-index of the names.
+It begins on a random stone in light wear. You can choose the stone with `--stone NUMBER`, and the wear
+with `--wear light`, `moderate` or `heavy`. A number and a wear always give the same stones, so a class
+can all work on the same one.
+
+When you quit, it prints the review of each sheet that you handed in, and an index of the names. It
+reads and writes no files, and won't start if its output is redirected, so copy what you want to keep
+from the terminal.
+
+### An example
+
+    stet build
+    tmp/main --stone 21 --wear light
+
+1. The program opens on its guide. Press Enter to go to the stone, which has four gaps.
+2. Type `lies` and press Enter.
+3. Type `alice` and press Enter. As you type, your letters are chalked over the worn patch:
+
+       ┃ ▄▀▀▄ █   █ ░░░░░░░░░┃       ┃ ▄▀▀▄ █   █ ⣤⠛⠛⠛·⣿⠛⠛·┃
+       ┃ █▀▀█ █   ░░░░░░░░░░░┃   →   ┃ █▀▀█ █   ⣿·⣿····⣿⠛··┃
+       ┃ ▀  ▀ ▀▀▀ ▀░░░░░░░░░░┃       ┃ ▀  ▀ ▀▀▀ ▀··⠛⠛⠛·⠛⠛⠛·┃
+
+4. Type `aged` and press Enter.
+5. Type `78` and press Enter. That was the last gap, so you now see your transcript.
+6. Press Enter and then `y` to hand it in, and read the review.
+7. Press Esc and then `y` to quit.
+
+The program then prints this:
+
+    Stone 21, light wear: 14 of 16
+
+        BENEATH LI[E]S
+        AL[ICE] CARTER
+        MUCH MOURNED
+        BORN 1764
+        DIED 1842 AG[ED] [78]
+        REST IN PEACE
+
+    Guesses that outran the evidence
+      2/4  [78], line 5. This needed a query.
+           As the dates must add up to a death from 1803 to 1845, the marks allow
+           77 and 78 equally. The carver cut 77, but you couldn't have known. What
+           they have in common is written [7.].
+
+    Answers that kept within it
+      4/4  LI[E]S, line 1. Soundly restored.
+           From the handbook, in this carver's spelling, the marks allow only
+           LIES.
+      4/4  AL[ICE], line 2. Soundly restored.
+           From the handbook, in this carver's spelling, the marks allow only
+           ALICE.
+      4/4  AG[ED], line 5. Soundly restored.
+           From the handbook, in this carver's spelling, the marks allow only
+           AGED.
+
+    Index
+    Carter, Al[ice], died 1842 (stone 21, light)
+
+The age could as well have been 77, so stating 78 outran the evidence. Typing `78?` or `7.` would have
+earned 4.
+
+### The keys
 
 | Key | What it does |
 |-|-|
-| letters, digits, Backspace | Type the word for the gap between the bars |
-| `.` | Type a dot, for one unknown letter or digit |
-| `?` | Query the reading, or take the query back |
-| Delete | Clear the gap, which leaves it open |
-| ← → | Choose a gap, or another of the workshop's stones |
-| ↑ ↓ | Scroll a page of text, such as the handbook |
-| Enter | Go on to the next gap. On the transcript, hand it in |
-| Tab, Shift-Tab | Turn to the Stone, Handbook, Workshop, Transcript or Guide |
-| `n` | After a review, take the next stone |
-| Esc | Quit |
+| Letters and digits | They type the word for the gap between the bars, on the Stone or Handbook page. |
+| `.` | It types a dot, for one unknown letter or digit. |
+| `?` | It queries the reading, or takes the query back. |
+| Backspace | It erases the last letter, digit or dot. |
+| Delete | It clears the gap, which leaves it open. |
+| ← → | They choose a gap. On the Workshop page, they choose another of its stones. |
+| ↑ ↓ | On the Stone page, they choose a gap. On a page of text, such as the Handbook, they scroll. |
+| Enter | It goes on to the next gap. On the Transcript page, it hands the sheet in. |
+| Tab and Shift-Tab | They turn to the Stone, Handbook, Workshop, Transcript or Guide page. |
+| `n` | On a review, it brings the next stone. |
+| Esc | It quits. |
+
+Handing in and quitting both ask first, and you answer with `y` or `n`.
 
 ## Credit
 
@@ -95,6 +152,8 @@ Ctrl-C too. If you handed nothing in, there's none.
 
 ## What's proved
 
+`stet prove` checks the proofs, and `stet test --scripts` runs the tests.
+
 These rules hold for every stone and everything that you can type. The proofs take as given the shapes
 of the letters, which marks belong to each word, and that what was carved fits its marks. They don't
 cover showing or printing the results, and they don't rule out stopping with an error.
@@ -130,33 +189,35 @@ cover showing or printing the results, and they don't rule out stopping with an 
 
 ## What's only tested
 
-- **Which readings are supported.** For names, phrases, dates, habits and shared phrases, they're
-  compared with a plain model that has only the handbook's text and the stones' pictures. That's
-  done on generated stones, and on made-up ones in all 16 hands.
-- **That a lost name shows no habit.** On made-up stones it's swapped for each of the handbook's names,
+- **The supported readings** are compared with those of a plain model that has only the handbook's text
+  and the stones' pictures. That covers names, phrases, dates, habits and shared phrases, on generated
+  stones and on made-up ones with all 16 combinations of habits.
+- **A lost name shows no habit.** On made-up stones it's swapped for each of the handbook's names,
   and the other gaps' supported readings, credit and clashes have to stay the same.
-- **That each stone is fair:** it has a gap, what was carved fits and is supported, the other
+- **Each stone is fair.** It has a gap, what was carved fits and is supported, the other
   stones are legible, and answering as the guide teaches earns full credit.
   The gate checks stones 1 to 300 in each wear, and some generated numbers.
   `slow/every_stone.stet` checks 1 to 9999, which are all that a random start can give. Every stock
-  phrase is carved in every hand.
-- **That the screen shows enough.** On 25 stones, that model turns the pages, scrolls the handbook,
+  phrase is carved in every carver's spelling.
+- **The screen shows enough.** On 25 stones, that model turns the pages, scrolls the handbook,
   types its answers and earns full credit.
-- **The review's reasons.** The reason against a figure is compared with plain sums. Readings that
+- **The review's reasons are true.** The reason against a figure is compared with plain sums. Readings that
   are said to clash are cut into the stone, to see that they do and that the others don't. Clashes
   between partial figures are compared with plain sums, and the reason that a partial reading doesn't
   fit with a list of all that its dots could be.
-- **What the index's lines say, and their order,** and printing them. Every handbook name is found from
-  its spelling in every hand, and keeps any one letter's brackets. Lines are compared with the
+- **The index's lines are right, and are printed in order.** Every handbook name is found from
+  every carver's spelling of it, and keeps any one letter's brackets. Lines are compared with the
   transcripts of generated sheets. The order is compared with a list that's sorted by hand, and checked
   on a sitting of 200 stones.
-- Which partial reading the review shows, and which supported one it says that yours excludes.
-- Which letters are chalked, and that chalking never changes what looks cut, smooth or worn.
-- Joining the words into the transcript's lines, adding up the credit, and showing and printing both.
-- The shapes of the letters, the keys, the rest of the screen and the wording of the review.
+- The tests also cover which partial reading the review shows, and which supported one it says that
+  yours excludes.
+- They check which letters are chalked, and that chalking never changes what looks cut, smooth or worn.
+- They check joining the words into the transcript's lines, adding up the credit, and showing and
+  printing both. One test plays the example above, and compares what's printed with this page.
+- They cover the shapes of the letters, the keys, the rest of the screen and the wording of the review.
 
 ## What's checked at run time
 
-That a stone has a gap, that its lines fit its width, and that the other stones are legible. So are
-indexes and arithmetic that aren't proved. If one of those fails at the start, the program stops.
-After that, it shows an error, and the key that led to it has no effect.
+The program checks that a stone has a gap, that its lines fit its width, and that the other stones are
+legible. It also checks any list position or arithmetic that isn't proved. If one of those fails at the
+start, the program stops. After that, it shows an error, and the key that led to it has no effect.

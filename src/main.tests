@@ -78,6 +78,14 @@ test "the review is printed once the screen is gone, however the program ends" {
   expect printed.contains("Stone 7, heavy wear: ") and printed.contains("[---]")
 }
 
+const readme: [u8] = embed "../README.md"
+
+test "the README's example prints what the README shows" {
+  printed = printed_after("--stone 21 --wear light", "lies\ralice\raged\r78\r\ry")
+  indented = printed.trim().lines().map(line => Text("    {line}".trim_end())).join("\n")
+  expect readme.contains("prints this:\n\n{indented}\n\nThe age")
+}
+
 test "the index follows the review, however the program ends" {
   expect printed_after("--stone 21", hand_in, each(WayOut.all))
     .ends_with(".\n\nIndex\nCarter, unknown, died 1842 (stone 21, light)\n")

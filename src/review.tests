@@ -85,6 +85,9 @@ test credit_on {
   // Only ALICE.
   21, :heavy, 1, "A..CE"        => "1/1"
   21, :heavy, 1, "ALI.E"        => "0*/0*"
+  // The README's example, which is 77 or 78.
+  21, :light, 4, "78"           => "2*/4"
+  21, :light, 4, "7."           => "4/3"
   // COOPER or HOOPER.
   44, :heavy, 2, ".OOPER"       => "4/3"
   44, :heavy, 2, "..OPER"       => "3/3"
