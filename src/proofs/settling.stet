@@ -16,6 +16,7 @@ proof fn still_avoided(last: Letter, avoided: Placed, traces: [Trace], start: In
     prove every reading: [Letter] {
       if could_become(carved(reading), traces[..start]) { has_placed(reading, avoided) }
     } by {
+      // The last letter's columns follow the reading's.
       prove carved(reading + [last]) == carved(reading) + shape(last)
 
       // The longer reading fits all of the traces, so it has the letter, and not as its last.

@@ -78,6 +78,8 @@ pub proof fn restored_word_shows_what_is_settled(reading: [Sign], count: Int, tr
   if reading.get(count - 1) is some(last) {
     restored_word_shows_what_is_settled(reading, count - 1, traces)
     before = as_restored(reading, count - 1, traces)
+
+    // The last sign is either written in the open, or goes inside brackets.
     reads_on(before, last)
     reads_past(if before.last() == ']' { before[..before.size - 1] } else { before + ['['] }, [
       last,
